@@ -1,5 +1,6 @@
 // Helpers that the tests share.
 import time { Date }
+import ./declarations { Cancellation, Declaration }
 import ./scheme { Period, Scheme }
 
 pub fn day(text: Str) -> Date { Date.parse(text) else panic("a test's date is valid") }
@@ -11,4 +12,12 @@ pub fn sample_scheme() -> Scheme {
       Period { from: day("2008-04-06"), tax_percent: 20 },
     ],
   }
+}
+
+pub fn declaration(donor: Str, signed: Str, from: Str) -> Declaration {
+  Declaration { donor, signed: day(signed), covers_from: day(from), covers_to: none }
+}
+
+pub fn cancellation(donor: Str, received: Str, from: Str) -> Cancellation {
+  Cancellation { donor, received: day(received), applies_from: day(from) }
 }

@@ -1,0 +1,90 @@
+// Decides whether a donor's declarations cover a gift.
+import json { Json }
+import time { Date }
+
+// A donor's signed statement that they pay tax. It's backdated if `covers_from` is before `signed`.
+// Both ends are included, and with no `covers_to` it runs until it's canceled.
+pub data Declaration { donor: Text, signed: Date, covers_from: Date, covers_to: Date? }
+  where @covers_from <= (@covers_to else @covers_from), "covers_to can't be before covers_from"
+
+// A donor's notice that gifts from `applies_from` onward aren't to be claimed. It ends all that
+// they had signed by the day it was received, so that an older form can't keep their gifts covered.
+pub data Cancellation { donor: Text, received: Date, applies_from: Date }
+
+pub Declaration is Json
+pub Cancellation is Json
+
+pub type Cover = covered | canceled | undeclared
+
+// Whether the donor has, by `today`, signed a declaration for `date` that they haven't canceled.
+pub spec fn is_covered(
+  declarations: [Declaration],
+  cancellations: [Cancellation],
+  donor: Text,
+  date: Date,
+  today: Date,
+) -> Bool {
+  any form in declarations {
+    form.donor == donor
+      and form.signed <= today
+      and form.covers_from <= date
+      and (if form.covers_to is some(last) { date <= last })
+      and every notice in cancellations {
+        notice.donor != donor or notice.received < form.signed or date < notice.applies_from
+      }
+  }
+}
+
+// Everyone's declarations and cancellations, by donor.
+pub type Register {
+  declarations: Map<Text, List<Declaration>>,
+  cancellations: Map<Text, List<Cancellation>>,
+}
+
+pub spec fn Register.holds(
+  self,
+  declarations: [Declaration],
+  cancellations: [Cancellation],
+) -> Bool {
+  every donor: Text {
+    (@declarations.get(donor) else []) == declarations.filter(form => form.donor == donor)
+      and (@cancellations.get(donor) else [])
+        == cancellations.filter(notice => notice.donor == donor)
+  }
+}
+
+pub fn Register.new(declarations: [Declaration], cancellations: [Cancellation]) -> Register {
+  claim result.holds(declarations, cancellations)
+
+  Register {
+    declarations: declarations.group_by(form => form.donor),
+    cancellations: cancellations.group_by(notice => notice.donor),
+  }
+}
+
+pub fn Register.cover(self, donor: Text, date: Date, today: Date) -> Cover {
+  claim every declarations: List<Declaration>, cancellations: List<Cancellation> {
+    if @holds(declarations, cancellations) {
+      (result is :covered) == is_covered(declarations, cancellations, donor, date, today)
+    }
+  }
+
+  forms = @declarations.get(donor) else return :undeclared
+
+  // A notice that ends the newest declaration ends the older ones too.
+  signed = newest_signature(forms, date, today) else return :undeclared
+  notices = @cancellations.get(donor) else return :covered
+  if notices.any(notice => notice.ends(signed, date)) { :canceled } else { :covered }
+}
+
+fn newest_signature(forms: [Declaration], date: Date, today: Date) -> Date? {
+  forms
+    .filter(form => form.signed <= today and form.spans(date))
+    .max_by(form => form.signed)?.signed
+}
+
+fn Declaration.spans(self, date: Date) -> Bool { @covers_from <= date <= (@covers_to else date) }
+
+fn Cancellation.ends(self, signed: Date, date: Date) -> Bool {
+  signed <= @received and @applies_from <= date
+}
