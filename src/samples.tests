@@ -1,6 +1,9 @@
 // Helpers that the tests share.
 import time { Date }
 import ./declarations { Cancellation, Declaration }
+import ./entries { Entry }
+import ./gifts { Gift, Records }
+import ./money { Amount }
 import ./scheme { Period, Scheme }
 
 pub fn day(text: Str) -> Date { Date.parse(text) else panic("a test's date is valid") }
@@ -20,4 +23,19 @@ pub fn declaration(donor: Str, signed: Str, from: Str) -> Declaration {
 
 pub fn cancellation(donor: Str, received: Str, from: Str) -> Cancellation {
   Cancellation { donor, received: day(received), applies_from: day(from) }
+}
+
+pub fn gift(id: Str, date: Str, amount: Amount, donor: Str = "ann") -> Gift {
+  Gift { id, donor, date: day(date), amount }
+}
+
+pub fn entry(id: Str, amount: Amount) -> Entry { Entry { gift: id, amount } }
+
+// Ann has declared for all of her gifts, and nobody else has.
+pub fn records_of(take gifts: List<Gift>) -> Records {
+  Records {
+    scheme: sample_scheme(),
+    gifts,
+    declarations: [declaration("ann", "2000-04-06", "2000-04-06")],
+  }
 }

@@ -1,0 +1,58 @@
+import ./money { Money }
+import ./samples { cancellation, day, entry, gift, records_of }
+
+fn findings_of(records: Records) -> List<Finding> { retest(records, day("2025-01-01")) }
+
+fn verdicts(records: Records) -> List<Verdict> {
+  findings_of(records).map(finding => finding.verdict)
+}
+
+test "each gift earns at the rate of its own date, and they come out oldest first" {
+  records = records_of([
+    gift("c", "2008-04-06", 78),
+    gift("b", "2008-04-06", 4),
+    gift("a", "2008-04-05", 78),
+  ])
+  expect findings_of(records).map(finding => "{finding.gift.id} {finding.earned()}")
+    == ["a 22.00", "b 1.00", "c 19.50"]
+}
+
+test "a gift that isn't covered, or isn't given yet, earns nothing" {
+  var records = records_of([
+    gift("a", "2020-01-01", 100, donor: "bob"),
+    gift("b", "2025-01-01", 100),
+    gift("c", "2025-01-02", 100),
+  ])
+  expect verdicts(records) == [:undeclared, :qualifies, :not_yet_given]
+  records.cancellations.push(cancellation("ann", "2025-01-01", "2025-01-01"))
+  expect verdicts(records) == [:undeclared, :canceled, :not_yet_given]
+  expect findings_of(records).all(finding => finding.earned() == 0)
+}
+
+test "refunds add up, and only what's kept earns a top-up" {
+  var records = records_of([gift("a", "2020-01-01", 100)])
+  records.refunds = [entry("a", 20), entry("a", 40)]
+  expect findings_of(records)[0].earned() == 10
+  records.refunds.push(entry("a", 40))
+  expect verdicts(records) == [:refunded]
+  records.refunds.push(entry("a", 0.01))
+  expect findings_of(records) fails Problem.over_refunded("a")
+}
+
+test "records that contradict themselves are refused" {
+  one = gift("a", "2020-01-01", 100)
+  most = Money.units(Int.max_value())
+  expect findings_of(records_of([one, gift("a", "2021-01-01", 5)])) fails Problem.duplicate_gift(
+    "a"
+  )
+  expect findings_of(records_of([gift("a", "2000-04-05", 5)])) fails Problem.no_rate("a")
+  expect findings_of(Records {
+    ..records_of([one]),
+    refunds: [entry("A", 1)],
+  }) fails Problem.unknown_gift("A")
+
+  expect findings_of(Records {
+    ..records_of([one]),
+    refunds: [entry("a", most), entry("a", 1)],
+  }) fails Problem.too_large("a")
+}

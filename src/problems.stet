@@ -1,0 +1,21 @@
+// The reasons for refusing to prepare a claim. Each is a fault in the input that could otherwise
+// lead to a wrong amount.
+
+pub type Problem =
+  | duplicate_gift(gift: Text)
+  | unknown_gift(gift: Text)
+  | no_rate(gift: Text)
+  | over_refunded(gift: Text)
+  | too_large(gift: Text)
+
+pub Problem is Shown {
+  fn text(self) -> LogLine {
+    match self {
+      :duplicate_gift(gift) => "two gifts have the id {gift}"
+      :unknown_gift(gift) => "a refund names gift {gift}, which isn't among the gifts"
+      :no_rate(gift) => "gift {gift} was given before the scheme's first period"
+      :over_refunded(gift) => "the refunds of gift {gift} come to more than the gift"
+      :too_large(gift) => "the amounts for gift {gift} are too large to work with"
+    }
+  }
+}
