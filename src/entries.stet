@@ -3,7 +3,7 @@ import json { Json }
 import ./money { Amount }
 import ./problems { Problem }
 
-// A refund, for example. `gift` is the gift's id, and `note` is only for people to read.
+// A refund or a benefit. `gift` is the gift's id, and `note` is only for people to read.
 pub data Entry { gift: Text, amount: Amount, note: Text? = none }
 pub Entry is Json
 

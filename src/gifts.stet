@@ -1,11 +1,11 @@
 // Tests every gift afresh against the charity's records. Nothing here depends on past claims.
 import json { Json }
 import time { Date }
-import ./declarations { Cancellation, Declaration, Register, is_covered }
+import ./declarations { Cancellation, Cover, Declaration, Register, is_covered }
 import ./entries { Entry, Totals, total_for }
 import ./money { Amount }
 import ./problems { Problem }
-import ./scheme { Scheme, is_in_force, is_top_up }
+import ./scheme { Scheme, is_in_force, is_top_up, is_within_bands }
 
 pub data Gift { id: Text, donor: Text, date: Date, amount: Amount }
 
@@ -16,22 +16,25 @@ pub data Records {
   declarations: List<Declaration> = [],
   cancellations: List<Cancellation> = [],
   refunds: List<Entry> = [],
+  benefits: List<Entry> = [],  // the value of what was given in thanks
 }
 
 pub Records is Json
 
-// A gift that fails several tests gets the first of these that applies.
-pub table Verdict | words: Str {
-  not_yet_given   | "dated in the future"
-  refunded        | "refunded"
-  undeclared      | "no declaration"
-  canceled        | "declaration canceled"
-  qualifies       | "qualifies"
+pub table Verdict   | words: Str {
+  not_yet_given     | "dated in the future"
+  refunded          | "refunded"
+  over_gift_limit   | "benefits over the limit for the gift"
+  over_yearly_limit | "benefits over the yearly limit"
+  undeclared        | "no declaration"
+  canceled          | "declaration canceled"
+  qualifies         | "qualifies"
 }
 
 pub data Finding {
   gift: Gift,
-  kept: Amount,    // the gift, less its refunds
+  kept: Amount,  // the gift, less its refunds
+  benefits: Amount,
   top_up: Amount,  // what `kept` earns if the gift qualifies
   verdict: Verdict,
 }
@@ -40,60 +43,110 @@ pub fn Finding.earned(self) -> Amount {
   if @verdict is :qualifies { @top_up } else { 0 }
 }
 
-// Whether a finding says what the records imply.
-pub spec fn is_right(finding: Finding, records: Records, today: Date) -> Bool {
-  gift = finding.gift
-  finding.kept.units == gift.amount.units - total_for(records.refunds, gift.id)
-    and any period in records.scheme.periods {
-      is_in_force(records.scheme, period, gift.date)
-        and is_top_up(finding.top_up, finding.kept.units, period.tax_percent)
-        and (finding.verdict is :qualifies)
-          == (gift.date <= today
-            and finding.kept > 0
-            and is_covered(
-              records.declarations, records.cancellations, gift.donor, gift.date, today,
-            ))
+// The benefits that came with a donor's qualifying gifts in a tax year.
+pub spec fn benefits_had(findings: [Finding], scheme: Scheme, donor: Text, year: Int) -> Int {
+  findings.sum(
+    finding => if finding.verdict is :qualifies
+        and finding.gift.donor == donor
+        and scheme.tax_year(finding.gift.date) == year {
+      finding.benefits.units
+    } else {
+      0
+    }
+  )
+}
+
+// Whether a finding says what the records imply, given the findings for the gifts before it.
+pub spec fn is_right(finding: Finding, earlier: [Finding], records: Records, today: Date) -> Bool {
+  Finding { gift, kept, benefits, top_up, verdict } = finding
+  scheme = records.scheme
+  in_year = benefits_had(earlier, scheme, gift.donor, scheme.tax_year(gift.date)) + benefits.units
+  is_declared =
+    is_covered(records.declarations, records.cancellations, gift.donor, gift.date, today)
+  kept.units == gift.amount.units - total_for(records.refunds, gift.id)
+    and benefits.units == total_for(records.benefits, gift.id)
+    and any period in scheme.periods {
+      is_within_limits = is_within_bands(period.benefit_bands, kept, benefits)
+        and (if period.yearly_benefit_limit is some(limit) {
+          benefits == 0 or in_year <= limit.units
+        })
+
+      is_in_force(scheme, period, gift.date)
+        and is_top_up(top_up, kept.units, period.tax_percent)
+        and (verdict is :qualifies)
+          == (gift.date <= today and kept > 0 and is_within_limits and is_declared)
     }
 }
 
-// Returns a finding for each gift, in order of date and then of id.
+// Returns a finding for each gift, in order of date and then of id. A donor's earlier gifts use up
+// their yearly limit first, so a change to one gift can change the verdict on later ones.
 pub fn retest(records: Records, today: Date) -> List<Finding> {
   claim if succeeds {
     is_permutation(result.map(finding => finding.gift), records.gifts)
   }
 
   claim if succeeds {
-    every finding in result { is_right(finding, records, today) }
+    every at, finding in result { is_right(finding, result[..at], records, today) }
   }
 
   ids = distinct_ids(records.gifts)
   refunds = Totals(records.refunds, ids)
+  benefit_totals = Totals(records.benefits, ids)
   register = Register(records.declarations, records.cancellations)
-  var findings = List<Finding>()
+  var findings = List<Finding>(), yearly = YearlyBenefits { totals: Map() }
   in_order = records.gifts.sorted_by(gift => (gift.date, gift.id[..]))
   for at, gift in in_order {
     invariant findings.map(finding => finding.gift) == in_order[..at]
+    invariant every i, finding in findings { is_right(finding, findings[..i], records, today) }
+    invariant every donor: Text, year: Int {
+      yearly.of(donor, year).units == benefits_had(findings, records.scheme, donor, year)
+    }
 
     period = records.scheme.period_on(gift.date) else fail Problem.no_rate(gift.id)
     kept = Amount.of(gift.amount - refunds.of(gift.id)) else fail Problem.over_refunded(gift.id)
     top_up = period.top_up(kept) else fail Problem.too_large(gift.id)
-    verdict: Verdict = if gift.date > today {
-      :not_yet_given
-    } else if kept == 0 {
-      :refunded
-    } else {
-      match register.cover(gift.donor, gift.date, today) {
-        :undeclared => :undeclared
-        :canceled => :canceled
-        :covered => :qualifies
-      }
+    benefits = benefit_totals.of(gift.id)
+    year = records.scheme.tax_year(gift.date)
+    so_far = yearly.of(gift.donor, year)
+    verdict = verdict_for(
+      is_given: gift.date <= today,
+      is_kept: kept > 0,
+      fits_band: period.allows_benefits(kept, benefits),
+      fits_year: period.has_room(so_far, benefits),
+      cover: register.cover(gift.donor, gift.date, today),
+    )
+    if verdict is :qualifies {
+      total = so_far.checked_add(benefits) else fail Problem.too_large(gift.id)
+      yearly.totals[(gift.donor, year)] = total
     }
 
-    findings.push(Finding { gift, kept, top_up, verdict })
+    findings.push(Finding { gift, kept, benefits, top_up, verdict })
   }
 
   findings
 }
+
+// The declaration comes last, so that a gift is only called undeclared if one would save it.
+table verdict_for(
+  is_given: Bool,
+  is_kept: Bool,
+  fits_band: Bool,
+  fits_year: Bool,
+  cover: Cover,
+) -> Verdict {
+  false | _     | _     | _     | _           => :not_yet_given
+  _     | false | _     | _     | _           => :refunded
+  _     | _     | false | _     | _           => :over_gift_limit
+  _     | _     | _     | false | _           => :over_yearly_limit
+  _     | _     | _     | _     | :undeclared => :undeclared
+  _     | _     | _     | _     | :canceled   => :canceled
+  _     | _     | _     | _     | :covered    => :qualifies
+}
+
+// The benefits of the gifts that have qualified so far, by donor and tax year.
+type YearlyBenefits { totals: Map<(Text, Int), Amount> }
+
+fn YearlyBenefits.of(self, donor: Text, year: Int) -> Amount { @totals.get((donor, year)) else 0 }
 
 fn distinct_ids(gifts: [Gift]) -> Set<Text> {
   var ids = Set<Text>()

@@ -1,5 +1,5 @@
 import ./money { Money }
-import ./samples { cancellation, day, entry, gift, records_of }
+import ./samples { cancellation, day, declaration, entry, gift, records_of }
 
 fn findings_of(records: Records) -> List<Finding> { retest(records, day("2025-01-01")) }
 
@@ -55,4 +55,54 @@ test "records that contradict themselves are refused" {
     ..records_of([one]),
     refunds: [entry("a", most), entry("a", 1)],
   }) fails Problem.too_large("a")
+}
+
+test "a gift's benefits add up, and are set against what's kept of it" {
+  var records = records_of([gift("a", "2020-01-01", 100)])
+  records.benefits = [entry("a", 20), entry("a", 5)]
+  expect verdicts(records) == [:qualifies]
+  expect verdicts(Records { ..records, refunds: [entry("a", 0.01)] }) == [:over_gift_limit]
+  records.benefits.push(entry("a", 0.01))
+  expect verdicts(records) == [:over_gift_limit]
+  records.benefits.push(entry("b", 1))
+  expect verdicts(records) fails Problem.unknown_gift("b")
+}
+
+test "the yearly limit is for one donor's qualifying gifts in one tax year" {
+  var records = records_of([
+    gift("a", "2020-04-06", 10_000),
+    gift("b", "2020-05-01", 10_000, donor: "bob"),
+    gift("c", "2020-06-01", 10_000),
+    gift("d", "2021-04-05", 10_000),
+    gift("e", "2021-04-05", 10_000),
+    gift("f", "2021-04-06", 10_000),
+  ])
+  records.declarations.push(declaration("bob", "2020-01-01", "2020-01-01"))
+  records.benefits = [
+    entry("a", 300),
+    entry("b", 300),
+    entry("c", 200.01),
+    entry("d", 200),
+    entry("e", 0.01),
+    entry("f", 500),
+  ]
+  expect verdicts(records)
+    == [:qualifies, :qualifies, :over_yearly_limit, :qualifies, :over_yearly_limit, :qualifies]
+}
+
+test "backdating a declaration to one gift can put a later one over the yearly limit" {
+  var records = records_of([gift("a", "2020-05-01", 10_000), gift("b", "2020-07-01", 10_000)])
+  records.declarations = [declaration("ann", "2020-06-01", "2020-06-01")]
+  records.benefits = [entry("a", 300), entry("b", 300)]
+  expect verdicts(records) == [:undeclared, :qualifies]
+  records.declarations.push(declaration("ann", "2022-01-01", "2020-01-01"))
+  expect verdicts(records) == [:qualifies, :over_yearly_limit]
+}
+
+test "a gift with no benefits qualifies even after the yearly limit is lowered" {
+  var records = records_of([gift("a", "2008-04-01", 10_000), gift("b", "2008-05-01", 10)])
+  records.scheme.year_ends.month = 12
+  records.scheme.periods[1].yearly_benefit_limit = 1
+  records.benefits = [entry("a", 200)]
+  expect verdicts(records) == [:qualifies, :qualifies]
 }

@@ -12,7 +12,7 @@ pub Problem is Shown {
   fn text(self) -> LogLine {
     match self {
       :duplicate_gift(gift) => "two gifts have the id {gift}"
-      :unknown_gift(gift) => "a refund names gift {gift}, which isn't among the gifts"
+      :unknown_gift(gift) => "a refund or benefit names gift {gift}, which isn't among the gifts"
       :no_rate(gift) => "gift {gift} was given before the scheme's first period"
       :over_refunded(gift) => "the refunds of gift {gift} come to more than the gift"
       :too_large(gift) => "the amounts for gift {gift} are too large to work with"

@@ -4,17 +4,30 @@ import ./declarations { Cancellation, Declaration }
 import ./entries { Entry }
 import ./gifts { Gift, Records }
 import ./money { Amount }
-import ./scheme { Period, Scheme }
+import ./scheme { Band, Period, Scheme, YearEnd }
 
 pub fn day(text: Str) -> Date { Date.parse(text) else panic("a test's date is valid") }
 
 pub fn sample_scheme() -> Scheme {
-  Scheme {
-    periods: [
-      Period { from: day("2000-04-06"), tax_percent: 22 },
-      Period { from: day("2008-04-06"), tax_percent: 20 },
+  stepped = Period {
+    from: day("2000-04-06"),
+    tax_percent: 22,
+    benefit_bands: [
+      Band { above: 0, percent: 25 },
+      Band { above: 100, base: 25 },
+      Band { above: 1000, base: 25, percent: 2.5 },
     ],
+    yearly_benefit_limit: 250,
   }
+
+  sliding = Period {
+    from: day("2008-04-06"),
+    tax_percent: 20,
+    benefit_bands: [Band { above: 0, percent: 25 }, Band { above: 100, base: 25, percent: 5 }],
+    yearly_benefit_limit: 500,
+  }
+
+  Scheme { year_ends: YearEnd { month: 4, day: 5 }, periods: [stepped, sliding] }
 }
 
 pub fn declaration(donor: Str, signed: Str, from: Str) -> Declaration {

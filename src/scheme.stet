@@ -5,16 +5,35 @@ import ./money { Amount }
 
 pub type Percent = Decimal(2)
 pub type TaxRate = Percent where 0 <= it < 100, "must be at least 0 and below 100"
+pub type Share = Percent where 0 <= it <= 100, "must be 0 to 100"
+
+// A gift of more than `above` may bring benefits worth `base`, plus `percent` of the excess. Only
+// the highest band that a gift reaches applies to it.
+pub data Band { above: Amount, base: Amount = 0, percent: Share = 0 }
+
+pub type Bands = List<Band>
+  where every i in 0..it.size {
+    every j in 0..i { it[j].above < it[i].above }
+  }, "must be in order of `above`, with none repeated"
 
 // The terms for gifts that are given from this date until the next period begins.
-pub data Period { from: Date, tax_percent: TaxRate }
+pub data Period {
+  from: Date,
+  tax_percent: TaxRate,
+  benefit_bands: Bands,
+  yearly_benefit_limit: Amount?,  // for all of one donor's gifts in a tax year
+}
 
 pub type Periods = List<Period>
   where every i in 0..it.size {
     every j in 0..i { it[j].from < it[i].from }
   }, "must be in order of date, with no date repeated"
 
-pub data Scheme { periods: Periods }
+// The last day of each tax year. February 29 stands for the end of February in any year.
+pub data YearEnd { month: time.Month, day: time.Day }
+  where @day <= time.days_in_month(2000, @month), "must be a day of the year"
+
+pub data Scheme { year_ends: YearEnd, periods: Periods }
 pub Scheme is Json
 
 // Whether these are the terms for a gift of that date.
@@ -45,4 +64,38 @@ pub fn Period.top_up(self, gift: Amount) -> Amount? {
   claim if @tax_percent <= 50 { result is not none }
 
   try gift.mul_div(@tax_percent.units, 10_000 - @tax_percent.units, :down)
+}
+
+// Returns the calendar year in which a date's tax year ends.
+pub fn Scheme.tax_year(self, date: Date) -> Int {
+  claim (result - 1, @year_ends.month, @year_ends.day) < (date.year, date.month, date.day)
+  claim (date.year, date.month, date.day) <= (result, @year_ends.month, @year_ends.day)
+
+  is_after_end =
+    date.month > @year_ends.month or (date.month == @year_ends.month and date.day > @year_ends.day)
+  if is_after_end { date.year + 1 } else { date.year }
+}
+
+pub spec fn is_within_bands(bands: [Band], gift: Amount, benefits: Amount) -> Bool {
+  benefits == 0 or any band in bands {
+    band.above < gift
+      and every other in bands { other.above <= band.above or other.above >= gift }
+      and benefits.units * 10_000
+        <= band.base.units * 10_000 + (gift.units - band.above.units) * band.percent.units
+  }
+}
+
+// Whether one gift may bring these benefits. A gift that reaches no band may bring none.
+pub fn Period.allows_benefits(self, gift: Amount, benefits: Amount) -> Bool {
+  claim result == is_within_bands(@benefit_bands, gift, benefits)
+
+  band = @benefit_bands.last_where(band => band.above < gift) else return benefits == 0
+  share = (gift - band.above).mul_div(band.percent.units, 10_000, :down) else never
+  benefits - band.base <= share
+}
+
+// Whether a donor who has had `so_far` in benefits this tax year may have these too.
+pub fn Period.has_room(self, so_far: Amount, benefits: Amount) -> Bool {
+  limit = @yearly_benefit_limit else return true
+  benefits == 0 or benefits <= limit - so_far
 }

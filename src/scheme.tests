@@ -22,19 +22,47 @@ test "a top-up is rounded down" {
 }
 
 test "a top-up that doesn't fit is none" {
-  period = Period { from: day("2000-01-01"), tax_percent: 99.99 }
+  period = Period { ..sample_scheme().periods[0], tax_percent: 99.99 }
   expect period.top_up(1) == 9999
   expect period.top_up(Money.units(Int.max_value())) is none
 }
 
-fn scheme_json(periods: Str) -> Text { `{"periods":[` + periods + "]}" }
-
-test "periods must be in order, with rates below 100%" {
-  _ = json.decode<Scheme>(scheme_json(`{"from":"2001-01-01","tax_percent":99.99}`))
-  periods = each(
-    `{"from":"2001-01-01","tax_percent":20},{"from":"2000-01-01","tax_percent":20}`,
-    `{"from":"2001-01-01","tax_percent":20},{"from":"2001-01-01","tax_percent":22}`,
-    `{"from":"2001-01-01","tax_percent":100}`,
+test "a scheme that's out of order or out of range is refused" {
+  written = json.encode(sample_scheme())
+  expect json.decode<Scheme>(written) == sample_scheme()
+  (good, bad) = each(
+    ("2008-04-06", "1999-01-01"),
+    ("2008-04-06", "2000-04-06"),
+    (`"tax_percent":22.00`, `"tax_percent":100`),
+    (`"above":1000.00`, `"above":100`),
+    (`"percent":5.00`, `"percent":100.01`),
+    (`"day":5`, `"day":31`),
   )
-  expect json.decode<Scheme>(scheme_json(periods)) fails json.Error { .. }
+  expect json.decode<Scheme>(written.replace(good, bad)) fails json.Error { .. }
+}
+
+test "benefits may reach their band's limit, and not pass it by any fraction" {
+  (period, gift, limit): (Int, Amount, Amount) = each(
+    (0, 0, 0),
+    (0, 0.03, 0),
+    (0, 99.99, 24.99),
+    (0, 100, 25),
+    (0, 1000, 25),
+    (0, 2000, 50),
+    (1, 100.19, 25),
+    (1, 100.20, 25.01),
+    (1, 1000, 70),
+  )
+  terms = sample_scheme().periods[period]
+  expect terms.allows_benefits(gift, limit)
+  expect not terms.allows_benefits(gift, limit + 0.01)
+}
+
+test "a tax year includes its last day" {
+  var scheme = sample_scheme()
+  expect scheme.tax_year(day("2024-04-05")) == 2024
+  expect scheme.tax_year(day("2024-04-06")) == 2025
+  scheme.year_ends = YearEnd { month: 2, day: 29 }
+  expect scheme.tax_year(day("2024-02-29")) == 2024
+  expect scheme.tax_year(day("2023-03-01")) == 2024
 }
