@@ -37,11 +37,14 @@ pub data Finding {
   benefits: Amount,
   top_up: Amount,  // what `kept` earns if the gift qualifies
   verdict: Verdict,
+  deadline: Date?,  // none if it's after the year 9999
 }
 
 pub fn Finding.earned(self) -> Amount {
   if @verdict is :qualifies { @top_up } else { 0 }
 }
+
+pub fn Finding.is_too_old(self, today: Date) -> Bool { today > (@deadline else today) }
 
 // The benefits that came with a donor's qualifying gifts in a tax year.
 pub spec fn benefits_had(findings: [Finding], scheme: Scheme, donor: Text, year: Int) -> Int {
@@ -58,13 +61,14 @@ pub spec fn benefits_had(findings: [Finding], scheme: Scheme, donor: Text, year:
 
 // Whether a finding says what the records imply, given the findings for the gifts before it.
 pub spec fn is_right(finding: Finding, earlier: [Finding], records: Records, today: Date) -> Bool {
-  Finding { gift, kept, benefits, top_up, verdict } = finding
+  Finding { gift, kept, benefits, top_up, verdict, deadline } = finding
   scheme = records.scheme
   in_year = benefits_had(earlier, scheme, gift.donor, scheme.tax_year(gift.date)) + benefits.units
   is_declared =
     is_covered(records.declarations, records.cancellations, gift.donor, gift.date, today)
   kept.units == gift.amount.units - total_for(records.refunds, gift.id)
     and benefits.units == total_for(records.benefits, gift.id)
+    and deadline == scheme.deadline(gift.date)
     and any period in scheme.periods {
       is_within_limits = is_within_bands(period.benefit_bands, kept, benefits)
         and (if period.yearly_benefit_limit is some(limit) {
@@ -120,7 +124,8 @@ pub fn retest(records: Records, today: Date) -> List<Finding> {
       yearly.totals[(gift.donor, year)] = total
     }
 
-    findings.push(Finding { gift, kept, benefits, top_up, verdict })
+    deadline = records.scheme.deadline(gift.date)
+    findings.push(Finding { gift, kept, benefits, top_up, verdict, deadline })
   }
 
   findings

@@ -106,3 +106,10 @@ test "a gift with no benefits qualifies even after the yearly limit is lowered" 
   records.benefits = [entry("a", 200)]
   expect verdicts(records) == [:qualifies, :qualifies]
 }
+
+test "a gift still qualifies when it's too old to claim" {
+  [finding] = findings_of(records_of([gift("a", "2020-04-05", 100)])) else panic("there's one gift")
+  expect finding.verdict == :qualifies
+  expect not finding.is_too_old(day("2024-04-05"))
+  expect finding.is_too_old(day("2024-04-06"))
+}

@@ -27,7 +27,7 @@ pub fn sample_scheme() -> Scheme {
     yearly_benefit_limit: 500,
   }
 
-  Scheme { year_ends: YearEnd { month: 4, day: 5 }, periods: [stepped, sliding] }
+  Scheme { year_ends: YearEnd { month: 4, day: 5 }, years_to_claim: 4, periods: [stepped, sliding] }
 }
 
 pub fn declaration(donor: Str, signed: Str, from: Str) -> Declaration {

@@ -33,7 +33,12 @@ pub type Periods = List<Period>
 pub data YearEnd { month: time.Month, day: time.Day }
   where @day <= time.days_in_month(2000, @month), "must be a day of the year"
 
-pub data Scheme { year_ends: YearEnd, periods: Periods }
+pub data Scheme {
+  year_ends: YearEnd,
+  years_to_claim: time.Year,  // counted from the end of the gift's tax year
+  periods: Periods,
+}
+
 pub Scheme is Json
 
 // Whether these are the terms for a gift of that date.
@@ -74,6 +79,21 @@ pub fn Scheme.tax_year(self, date: Date) -> Int {
   is_after_end =
     date.month > @year_ends.month or (date.month == @year_ends.month and date.day > @year_ends.day)
   if is_after_end { date.year + 1 } else { date.year }
+}
+
+// Whether a gift of this date may still be claimed.
+pub spec fn is_in_time(scheme: Scheme, date: Date, today: Date) -> Bool {
+  scheme.tax_year(today) <= scheme.tax_year(date) + scheme.years_to_claim
+}
+
+// Returns the last day on which a gift may be claimed, or none if that's after the year 9999.
+pub fn Scheme.deadline(self, date: Date) -> Date? {
+  claim every today: Date {
+    (today <= (result else today)) == is_in_time(self, date, today)
+  }
+
+  month = try Date.of(@tax_year(date) + @years_to_claim, @year_ends.month, 1)
+  month.with_day(@year_ends.day)
 }
 
 pub spec fn is_within_bands(bands: [Band], gift: Amount, benefits: Amount) -> Bool {

@@ -66,3 +66,14 @@ test "a tax year includes its last day" {
   expect scheme.tax_year(day("2024-02-29")) == 2024
   expect scheme.tax_year(day("2023-03-01")) == 2024
 }
+
+test "the deadline is a whole number of years after the gift's tax year ends" {
+  var scheme = sample_scheme()
+  expect scheme.deadline(day("2020-04-05")) == day("2024-04-05")
+  expect scheme.deadline(day("2020-04-06")) == day("2025-04-05")
+  expect scheme.deadline(day("9995-04-05")) == day("9999-04-05")
+  expect scheme.deadline(day("9995-04-06")) is none
+  scheme.year_ends = YearEnd { month: 2, day: 29 }
+  expect scheme.deadline(day("2020-01-01")) == day("2024-02-29")
+  expect scheme.deadline(day("2021-01-01")) == day("2025-02-28")
+}
