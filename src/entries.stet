@@ -3,7 +3,8 @@ import json { Json }
 import ./money { Amount }
 import ./problems { Problem }
 
-// A refund or a benefit. `gift` is the gift's id, and `note` is only for people to read.
+// A refund, a benefit or a line of a claim. `gift` is the gift's id, and `note` is only for people
+// to read.
 pub data Entry { gift: Text, amount: Amount, note: Text? = none }
 pub Entry is Json
 
@@ -15,24 +16,35 @@ pub type Totals { by_gift: Map<Text, Amount> }
 
 pub fn Totals.of(self, gift: Text) -> Amount { @by_gift.get(gift) else 0 }
 
-// Fails if an entry's gift isn't among `known`, since a mistyped id would hide its amount.
 pub fn Totals.new(entries: [Entry], known: Set<Text>) -> Totals {
   claim if succeeds {
     every gift: Text { result.of(gift).units == total_for(entries, gift) }
+  }
+
+  var totals = Totals { by_gift: Map() }
+  totals.add(entries, known)
+  totals
+}
+
+// Fails if an entry's gift isn't among `known`, since a mistyped id would hide its amount.
+pub fn Totals.add(edit self, entries: [Entry], known: Set<Text>) {
+  claim if succeeds {
+    every gift: Text {
+      @of(gift).units == (old self).of(gift).units + total_for(entries, gift)
+    }
   }
 
   claim if succeeds {
     every entry in entries { known.has(entry.gift) }
   }
 
-  var totals = Totals { by_gift: Map() }
   for at, entry in entries {
-    invariant every gift: Text { totals.of(gift).units == total_for(entries[..at], gift) }
+    invariant every gift: Text {
+      @of(gift).units == (old self).of(gift).units + total_for(entries[..at], gift)
+    }
 
     if not known.has(entry.gift) { fail Problem.unknown_gift(entry.gift) }
-    total = totals.of(entry.gift).checked_add(entry.amount) else fail Problem.too_large(entry.gift)
-    totals.by_gift[entry.gift] = total
+    total = @of(entry.gift).checked_add(entry.amount) else fail Problem.too_large(entry.gift)
+    @by_gift[entry.gift] = total
   }
-
-  totals
 }

@@ -82,6 +82,12 @@ pub spec fn is_right(finding: Finding, earlier: [Finding], records: Records, tod
     }
 }
 
+pub spec fn has_distinct_ids(findings: [Finding]) -> Bool {
+  every i in 0..findings.size {
+    every j in 0..i { findings[j].gift.id != findings[i].gift.id }
+  }
+}
+
 // Returns a finding for each gift, in order of date and then of id. A donor's earlier gifts use up
 // their yearly limit first, so a change to one gift can change the verdict on later ones.
 pub fn retest(records: Records, today: Date) -> List<Finding> {
@@ -93,12 +99,14 @@ pub fn retest(records: Records, today: Date) -> List<Finding> {
     every at, finding in result { is_right(finding, result[..at], records, today) }
   }
 
-  ids = distinct_ids(records.gifts)
+  claim if succeeds { has_distinct_ids(result) }
+
+  in_order = records.gifts.sorted_by(gift => (gift.date, gift.id[..]))
+  ids = distinct_ids(in_order)
   refunds = Totals(records.refunds, ids)
   benefit_totals = Totals(records.benefits, ids)
   register = Register(records.declarations, records.cancellations)
   var findings = List<Finding>(), yearly = YearlyBenefits { totals: Map() }
-  in_order = records.gifts.sorted_by(gift => (gift.date, gift.id[..]))
   for at, gift in in_order {
     invariant findings.map(finding => finding.gift) == in_order[..at]
     invariant every i, finding in findings { is_right(finding, findings[..i], records, today) }
@@ -154,6 +162,12 @@ type YearlyBenefits { totals: Map<(Text, Int), Amount> }
 fn YearlyBenefits.of(self, donor: Text, year: Int) -> Amount { @totals.get((donor, year)) else 0 }
 
 fn distinct_ids(gifts: [Gift]) -> Set<Text> {
+  claim if succeeds {
+    every i in 0..gifts.size {
+      every j in 0..i { gifts[j].id != gifts[i].id }
+    }
+  }
+
   var ids = Set<Text>()
   for gift in gifts {
     if not ids.add(gift.id) { fail Problem.duplicate_gift(gift.id) }

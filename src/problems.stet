@@ -7,15 +7,22 @@ pub type Problem =
   | no_rate(gift: Text)
   | over_refunded(gift: Text)
   | too_large(gift: Text)
+  | over_repaid(gift: Text)
+  | misnumbered(expected: Int, found: Int)
+  | later_claim(number: Int)
 
 pub Problem is Shown {
   fn text(self) -> LogLine {
     match self {
       :duplicate_gift(gift) => "two gifts have the id {gift}"
-      :unknown_gift(gift) => "a refund or benefit names gift {gift}, which isn't among the gifts"
+      :unknown_gift(gift) =>
+        "a refund, benefit or past claim names gift {gift}, which isn't among the gifts"
       :no_rate(gift) => "gift {gift} was given before the scheme's first period"
       :over_refunded(gift) => "the refunds of gift {gift} come to more than the gift"
       :too_large(gift) => "the amounts for gift {gift} are too large to work with"
+      :over_repaid(gift) => "past claims repay more for gift {gift} than they claimed"
+      :misnumbered(expected, found) => "expected past claim {expected}, but found claim {found}"
+      :later_claim(number) => "the new claim can't be dated before claim {number}"
     }
   }
 }

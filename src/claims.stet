@@ -1,0 +1,125 @@
+// Sets what each gift earns against what past claims received for it, and claims or repays the
+// difference. Working from balances is what keeps anything from being claimed or repaid twice.
+import json { Json }
+import time { Date }
+import ./entries { Entry, Totals, total_for }
+import ./gifts { Finding, has_distinct_ids }
+import ./money { Amount }
+import ./problems { Problem }
+
+// Claims are numbered from 1. Each entry's amount is a top-up, and not the gift's own amount.
+pub data Claim {
+  number: Int,
+  date: Date,
+  additions: List<Entry> = [],
+  repayments: List<Entry> = [],
+}
+
+pub Claim is Json
+
+pub fn Claim.is_empty(self) -> Bool { @additions.is_empty() and @repayments.is_empty() }
+
+// What the charity holds for a gift after these claims.
+pub spec fn held(claims: [Claim], gift: Text) -> Int {
+  claims.sum(each => total_for(each.additions, gift) - total_for(each.repayments, gift))
+}
+
+// Whether `next` has just the right amounts for one gift. A repayment has no deadline.
+pub spec fn corrects(next: Claim, finding: Finding, past: [Claim]) -> Bool {
+  id = finding.gift.id
+  shortfall = finding.earned().units - held(past, id)
+  total_for(next.repayments, id) == max(-shortfall, 0)
+    and total_for(next.additions, id)
+      == if finding.is_too_old(next.date) { 0 } else { max(shortfall, 0) }
+}
+
+// Whether each line is for some money, and for one of these gifts.
+pub spec fn are_real(lines: [Entry], findings: [Finding]) -> Bool {
+  every line in lines {
+    line.amount > 0 and any finding in findings { finding.gift.id == line.gift }
+  }
+}
+
+pub fn next_claim(findings: [Finding], past: [Claim], today: Date) -> Claim {
+  proved require has_distinct_ids(findings)
+  claim if succeeds { result.number == past.size + 1 and result.date == today }
+  claim if succeeds {
+    every finding in findings { corrects(result, finding, past) }
+  }
+
+  claim if succeeds {
+    are_real(result.additions, findings) and are_real(result.repayments, findings)
+  }
+
+  balances = Balances(past, Set.of(findings.map(finding => finding.gift.id)), today)
+  var next = Claim { number: past.size + 1, date: today }
+  for at, finding in findings {
+    invariant next.number == past.size + 1 and next.date == today
+    invariant are_real(next.additions, findings[..at]) and are_real(next.repayments, findings[..at])
+    invariant every done in findings[..at] { corrects(next, done, past) }
+    invariant every left in findings[at..] {
+      total_for(next.additions, left.gift.id) == 0 and total_for(next.repayments, left.gift.id) == 0
+    }
+
+    id = finding.gift.id
+    repaid = balances.repaid.of(id)
+    balance = Amount.of(balances.claimed.of(id) - repaid) else fail Problem.over_repaid(id)
+    earned = finding.earned()
+    if earned < balance {
+      next.repayments.push(Entry {
+        gift: id,
+        amount: balance - earned,
+        note: repayment_note(finding),
+      })
+    } else if earned > balance and not finding.is_too_old(today) {
+      next.additions.push(Entry {
+        gift: id,
+        amount: earned - balance,
+        note: addition_note(balance, repaid),
+      })
+    }
+  }
+
+  next
+}
+
+fn repayment_note(finding: Finding) -> Text {
+  if finding.verdict is not :qualifies { return finding.verdict.words }
+  if finding.kept < finding.gift.amount { "partly refunded" } else { "too much was claimed" }
+}
+
+fn addition_note(balance: Amount, repaid: Amount) -> Text {
+  if balance > 0 {
+    "too little was claimed"
+  } else if repaid > 0 {
+    "qualifies again"
+  } else {
+    "first claim"
+  }
+}
+
+type Balances { claimed: Totals, repaid: Totals }
+
+// A claim that was left out would have its gifts claimed again, so the numbers can't have a gap. An
+// earlier date would undo the later claims, and could bring back gifts that are too old.
+fn Balances.new(past: [Claim], known: Set<Text>, today: Date) -> Balances {
+  claim if succeeds {
+    every gift: Text {
+      result.claimed.of(gift).units - result.repaid.of(gift).units == held(past, gift)
+    }
+  }
+
+  var claimed = Totals([], known), repaid = Totals([], known)
+  for at, made in past {
+    invariant every gift: Text {
+      claimed.of(gift).units - repaid.of(gift).units == held(past[..at], gift)
+    }
+
+    if made.number != at + 1 { fail Problem.misnumbered(at + 1, made.number) }
+    if made.date > today { fail Problem.later_claim(made.number) }
+    claimed.add(made.additions, known)
+    repaid.add(made.repayments, known)
+  }
+
+  Balances { claimed, repaid }
+}

@@ -1,0 +1,76 @@
+import ./gifts { Records, retest }
+import ./samples { cancellation, day, declaration, entry, gift, records_of }
+
+type Charity { records: Records, past: List<Claim> = [] }
+
+// Ann has given 100.00, which earns 25.00 until April 5, 2025.
+fn charity() -> Charity {
+  Charity { records: records_of([gift("a", "2020-06-01", 100)]) }
+}
+
+// Makes the next claim, and describes its lines.
+fn Charity.file(edit self, date: Str) -> Text {
+  next = next_claim(retest(@records, day(date)), @past, day(date))
+  additions = next.additions.map(line => "{line.gift} +{line.amount} {line.note else ""}")
+  repayments = next.repayments.map(line => "{line.gift} -{line.amount} {line.note else ""}")
+  @past.push(next)
+  (additions + repayments).join(", ")
+}
+
+fn claimed(number: Int, amount: Amount) -> Claim {
+  Claim { number, date: day("2021-01-01"), additions: [entry("a", amount)] }
+}
+
+test "a gift is claimed once, repaid once, and claimed again only after a new declaration" {
+  var station = charity()
+  expect station.file("2021-01-01") == "a +25.00 first claim"
+  expect station.file("2021-01-01") == ""
+  station.records.cancellations.push(cancellation("ann", "2021-02-01", "2020-01-01"))
+  expect station.file("2021-03-01") == "a -25.00 declaration canceled"
+  station.records.refunds.push(entry("a", 20))
+  expect station.file("2021-04-01") == ""
+  station.records.declarations.push(declaration("ann", "2021-05-01", "2020-01-01"))
+  expect station.file("2021-06-01") == "a +20.00 qualifies again"
+  expect station.file("2021-07-01") == ""
+}
+
+test "each refund repays its own part, and a benefit the rest" {
+  var station = charity()
+  _ = station.file("2021-01-01")
+  station.records.refunds.push(entry("a", 10))
+  expect station.file("2021-02-01") == "a -2.50 partly refunded"
+  station.records.refunds.push(entry("a", 30))
+  expect station.file("2021-03-01") == "a -7.50 partly refunded"
+  station.records.benefits.push(entry("a", 20))
+  expect station.file("2021-04-01") == "a -15.00 benefits over the limit for the gift"
+}
+
+test "the deadline stops additions, and not repayments" {
+  var late = charity(), prompt = charity()
+  expect late.file("2025-04-06") == ""
+  expect prompt.file("2025-04-05") == "a +25.00 first claim"
+  expect prompt.file("2030-01-01") == ""
+  prompt.records.refunds.push(entry("a", 100))
+  expect prompt.file("2031-01-01") == "a -25.00 refunded"
+}
+
+test "mistakes in past claims are put right" {
+  var twice = Charity { ..charity(), past: [claimed(1, 25), claimed(2, 25)] }
+  expect twice.file("2022-01-01") == "a -25.00 too much was claimed"
+  var short = Charity { ..charity(), past: [claimed(1, 20)] }
+  expect short.file("2022-01-01") == "a +5.00 too little was claimed"
+}
+
+test "a history that can't be complete is refused" {
+  var station = charity()
+  station.past = [claimed(1, 25), claimed(3, 25)]
+  expect station.file("2022-01-01") fails Problem.misnumbered(2, 3)
+  station.past = [claimed(1, 25), claimed(1, 25)]
+  expect station.file("2022-01-01") fails Problem.misnumbered(2, 1)
+  station.past = [claimed(1, 25)]
+  expect station.file("2020-12-31") fails Problem.later_claim(1)
+  station.past[0].repayments.push(entry("a", 25.01))
+  expect station.file("2022-01-01") fails Problem.over_repaid("a")
+  station.past[0].additions.push(entry("gone", 1))
+  expect station.file("2022-01-01") fails Problem.unknown_gift("gone")
+}
