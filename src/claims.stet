@@ -3,7 +3,7 @@
 import json { Json }
 import time { Date }
 import ./entries { Entry, Totals, total_for }
-import ./gifts { Finding, has_distinct_ids }
+import ./gifts { Finding, has_distinct_ids, ids_of }
 import ./money { Amount }
 import ./problems { Problem }
 
@@ -51,7 +51,7 @@ pub fn next_claim(findings: [Finding], past: [Claim], today: Date) -> Claim {
     are_real(result.additions, findings) and are_real(result.repayments, findings)
   }
 
-  balances = Balances(past, Set.of(findings.map(finding => finding.gift.id)), today)
+  balances = Balances(past, ids_of(findings), today)
   var next = Claim { number: past.size + 1, date: today }
   for at, finding in findings {
     invariant next.number == past.size + 1 and next.date == today

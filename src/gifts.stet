@@ -46,6 +46,8 @@ pub fn Finding.earned(self) -> Amount {
 
 pub fn Finding.is_too_old(self, today: Date) -> Bool { today > (@deadline else today) }
 
+pub fn ids_of(findings: [Finding]) -> Set<Text> { Set.of(findings.map(finding => finding.gift.id)) }
+
 // The benefits that came with a donor's qualifying gifts in a tax year.
 pub spec fn benefits_had(findings: [Finding], scheme: Scheme, donor: Text, year: Int) -> Int {
   findings.sum(

@@ -1,0 +1,133 @@
+// The library's entry point. `prepare` only computes: it reads no clock and saves nothing.
+import json { Json }
+import time { Date }
+import ./claims { Claim, are_real, corrects, held, next_claim }
+import ./entries { Entry, Totals, total_for }
+import ./gifts { Finding, Gift, Records, Verdict, ids_of, is_right, retest }
+import ./money { Amount }
+import ./problems { Problem }
+
+pub const default_warning_days = 90
+
+// A gift whose top-up is lost after `deadline`. If it qualifies, it's in the next claim, which has
+// to be sent by then. Otherwise it needs a declaration first.
+pub data Expiring { gift: Gift, deadline: Date, at_stake: Amount, verdict: Verdict }
+
+pub data Review {
+  next_claim: Claim,
+  added: Amount,
+  repaid: Amount,
+  expiring: List<Expiring>,  // soonest first
+  findings: List<Finding>,   // one for each gift, oldest first
+}
+
+pub Review is Json
+
+// The warning that a gift calls for, if any.
+spec fn is_warning(
+  warning: Expiring,
+  finding: Finding,
+  past: [Claim],
+  today: Date,
+  days: Int,
+) -> Bool {
+  needs_warning(finding, past, today, days)
+    and warning.gift == finding.gift
+    and finding.deadline == warning.deadline
+    and warning.verdict == finding.verdict
+    and warning.at_stake.units == still_to_claim(finding, past)
+}
+
+spec fn needs_warning(finding: Finding, past: [Claim], today: Date, days: Int) -> Bool {
+  finding.deadline is some(last)
+    and today <= last
+    and time.days_between(today, last) <= days
+    and still_to_claim(finding, past) > 0
+}
+
+spec fn still_to_claim(finding: Finding, past: [Claim]) -> Int {
+  match finding.verdict {
+    :qualifies => finding.top_up.units - held(past, finding.gift.id)
+    :undeclared | :canceled => finding.top_up.units
+    else => 0
+  }
+}
+
+// Retests every gift, and returns the claim to make today. Once that's sent, add it to `past`.
+// Fails with a Problem if the records and past claims don't agree.
+pub fn prepare(
+  records: Records,
+  past: [Claim],
+  today: Date,
+  warning_days: Size = default_warning_days,
+) -> Review {
+  // Every gift is judged by the records, and the claim has the right amounts for it and nothing
+  // else.
+  claim if succeeds {
+    Review { next_claim: next, findings, .. } = result
+    is_permutation(findings.map(finding => finding.gift), records.gifts)
+      and (every at, finding in findings { is_right(finding, findings[..at], records, today) })
+      and (every finding in findings { corrects(next, finding, past) })
+      and are_real(next.additions, findings)
+      and are_real(next.repayments, findings)
+      and next.date == today
+  }
+
+  claim if succeeds {
+    result.added.units == result.next_claim.additions.sum(line => line.amount.units)
+      and result.repaid.units == result.next_claim.repayments.sum(line => line.amount.units)
+  }
+
+  // Just the gifts that need a warning get one.
+  claim if succeeds {
+    every finding in result.findings {
+      if needs_warning(finding, past, today, warning_days) {
+        any warning in result.expiring { is_warning(warning, finding, past, today, warning_days) }
+      }
+    }
+  }
+
+  claim if succeeds {
+    every warning in result.expiring {
+      any finding in result.findings { is_warning(warning, finding, past, today, warning_days) }
+    }
+  }
+
+  findings = retest(records, today)
+  next = next_claim(findings, past, today)
+  additions = Totals(next.additions, ids_of(findings))
+  Review {
+    added: total_of(next.additions),
+    repaid: total_of(next.repayments),
+    expiring: findings.filter_map(
+      finding => warning_for(finding, additions.of(finding.gift.id), today, warning_days)
+    ),
+    next_claim: next,
+    findings,
+  }
+}
+
+// `addition` is the gift's amount in the next claim.
+fn warning_for(finding: Finding, addition: Amount, today: Date, days: Int) -> Expiring? {
+  deadline = try finding.deadline
+  if deadline < today or time.days_between(today, deadline) > days { return none }
+  at_stake: Amount = match finding.verdict {
+    :qualifies => addition
+    :undeclared | :canceled => finding.top_up
+    :not_yet_given | :refunded | :over_gift_limit | :over_yearly_limit => 0
+  }
+
+  if at_stake == 0 { return none }
+  Expiring { gift: finding.gift, deadline, at_stake, verdict: finding.verdict }
+}
+
+fn total_of(lines: [Entry]) -> Amount {
+  claim if succeeds { result.units == lines.sum(line => line.amount.units) }
+
+  var total: Amount = 0
+  for line in lines {
+    total = total.checked_add(line.amount) else fail Problem.too_large(line.gift)
+  }
+
+  total
+}

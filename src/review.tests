@@ -1,0 +1,61 @@
+import ./money { Money }
+import ./samples { cancellation, day, declaration, entry, gift, records_of }
+
+fn warnings(records: Records, past: [Claim], today: Str, days: Size = 90) -> List<Text> {
+  prepare(records, past, day(today), days).expiring.map(
+    warning => "{warning.gift.id} {warning.at_stake} by {warning.deadline}: {warning.verdict.words}"
+  )
+}
+
+test "a gift is listed from the start of the warning period until its deadline" {
+  records = records_of([gift("a", "2020-06-01", 100, donor: "bob")])
+  listed: List<Text> = ["a 25.00 by 2025-04-05: no declaration"]
+  expect warnings(records, [], "2025-01-04").is_empty()
+  expect warnings(records, [], "2025-01-05") == listed
+  expect warnings(records, [], "2025-04-05", days: 0) == listed
+  expect warnings(records, [], "2025-04-06").is_empty()
+}
+
+test "only gifts with a top-up that can still be saved are listed, soonest first" {
+  var records = records_of([
+    gift("next year's", "2021-06-01", 4, donor: "bob"),
+    gift("claimed", "2020-06-01", 100),
+    gift("unclaimed", "2020-06-02", 40),
+    gift("canceled", "2020-06-03", 20, donor: "cat"),
+    gift("dinner", "2020-06-04", 100, donor: "bob"),
+    gift("refunded", "2020-06-05", 100, donor: "bob"),
+  ])
+  records.declarations.push(declaration("cat", "2020-01-01", "2020-01-01"))
+  records.cancellations = [cancellation("cat", "2020-02-01", "2020-02-01")]
+  records.benefits = [entry("dinner", 30)]
+  records.refunds = [entry("refunded", 100)]
+  past = [Claim { number: 1, date: day("2021-01-01"), additions: [entry("claimed", 25)] }]
+  expect warnings(records, past, "2025-04-01", days: 400) == [
+    "unclaimed 10.00 by 2025-04-05: qualifies",
+    "canceled 5.00 by 2025-04-05: declaration canceled",
+    "next year's 1.00 by 2026-04-05: no declaration",
+  ]
+}
+
+test "additions and repayments are totaled apart" {
+  var records = records_of([
+    gift("a", "2020-06-01", 100),
+    gift("b", "2021-06-01", 8),
+    gift("c", "2021-06-01", 4),
+  ])
+  records.refunds = [entry("a", 100)]
+  past = [Claim { number: 1, date: day("2021-01-01"), additions: [entry("a", 25)] }]
+  review = prepare(records, past, day("2022-01-01"))
+  expect review.next_claim.number == 2 and review.added == 3 and review.repaid == 25
+}
+
+test "a claim whose total doesn't fit is refused" {
+  most = Money.units(Int.max_value())
+  records = records_of(["a", "b", "c", "d", "e"].map(id => gift(id, "2020-06-01", most)))
+  expect prepare(records, [], day("2022-01-01")) fails Problem.too_large("e")
+}
+
+test "a charity with no gifts has nothing to claim" {
+  review = prepare(records_of([]), [], day("2022-01-01"))
+  expect review.next_claim.is_empty() and review.expiring.is_empty()
+}
