@@ -51,6 +51,20 @@ pub fn next_claim(findings: [Finding], past: [Claim], today: Date) -> Claim {
     are_real(result.additions, findings) and are_real(result.repayments, findings)
   }
 
+  claim if succeeds {
+    every finding in findings { held(past, finding.gift.id) >= 0 }
+  }
+
+  claim if succeeds {
+    every line in result.additions {
+      any finding in findings {
+        finding.gift.id == line.gift
+          and finding.verdict is :qualifies
+          and not finding.is_too_old(today)
+      }
+    }
+  }
+
   balances = Balances(past, ids_of(findings), today)
   var next = Claim { number: past.size + 1, date: today }
   for at, finding in findings {
@@ -81,6 +95,23 @@ pub fn next_claim(findings: [Finding], past: [Claim], today: Date) -> Claim {
   }
 
   next
+}
+
+// Once a claim is made, the charity holds no more for a gift than it earns, and nothing less unless
+// the gift is too old.
+pub proof fn a_claim_settles_each_gift(next: Claim, finding: Finding, past: [Claim]) {
+  require corrects(next, finding, past)
+  claim held(past + [next], finding.gift.id) <= finding.earned().units
+  claim finding.is_too_old(next.date)
+    or held(past + [next], finding.gift.id) == finding.earned().units
+}
+
+// While a gift's finding stays the same, no later claim has anything for it.
+pub proof fn nothing_is_done_twice(first: Claim, second: Claim, finding: Finding, past: [Claim]) {
+  require corrects(first, finding, past), corrects(second, finding, past + [first])
+  require first.date <= second.date
+  claim total_for(second.additions, finding.gift.id) == 0
+  claim total_for(second.repayments, finding.gift.id) == 0
 }
 
 fn repayment_note(finding: Finding) -> Text {

@@ -102,6 +102,9 @@ pub fn retest(records: Records, today: Date) -> List<Finding> {
   }
 
   claim if succeeds { has_distinct_ids(result) }
+  claim if succeeds {
+    every i in 1..result.size { result[i - 1].gift.date <= result[i].gift.date }
+  }
 
   in_order = records.gifts.sorted_by(gift => (gift.date, gift.id[..]))
   ids = distinct_ids(in_order)
@@ -139,6 +142,27 @@ pub fn retest(records: Records, today: Date) -> List<Finding> {
   }
 
   findings
+}
+
+// However a donor's gifts fall, those that qualify never bring more than a year's limit in all.
+pub proof fn yearly_limit_is_kept(
+  findings: [Finding],
+  records: Records,
+  today: Date,
+  donor: Text,
+  year: Int,
+  limit: Amount,
+) {
+  require every at, finding in findings { is_right(finding, findings[..at], records, today) }
+  require every period in records.scheme.periods {
+    period.yearly_benefit_limit is some(own) and own <= limit
+  }
+
+  claim benefits_had(findings, records.scheme, donor, year) <= limit.units
+
+  if findings.size > 0 {
+    yearly_limit_is_kept(findings[..findings.size - 1], records, today, donor, year, limit)
+  }
 }
 
 // The declaration comes last, so that a gift is only called undeclared if one would save it.

@@ -2,10 +2,12 @@
 import json { Json }
 import time { Date }
 import ./claims { Claim, are_real, corrects, held, next_claim }
+import ./declarations { is_covered }
 import ./entries { Entry, Totals, total_for }
 import ./gifts { Finding, Gift, Records, Verdict, ids_of, is_right, retest }
 import ./money { Amount }
 import ./problems { Problem }
+import ./scheme { is_in_time }
 
 pub const default_warning_days = 90
 
@@ -23,7 +25,13 @@ pub data Review {
 
 pub Review is Json
 
-// The warning that a gift calls for, if any.
+spec fn may_be_claimed(gift: Gift, records: Records, today: Date) -> Bool {
+  gift.date <= today
+    and is_in_time(records.scheme, gift.date, today)
+    and is_covered(records.declarations, records.cancellations, gift.donor, gift.date, today)
+    and total_for(records.refunds, gift.id) < gift.amount.units
+}
+
 spec fn is_warning(
   warning: Expiring,
   finding: Finding,
@@ -78,6 +86,21 @@ pub fn prepare(
       and result.repaid.units == result.next_claim.repayments.sum(line => line.amount.units)
   }
 
+  // The harm that must never happen, said of the records and not of the findings.
+  claim if succeeds {
+    every line in result.next_claim.additions {
+      any gift in records.gifts {
+        gift.id == line.gift and may_be_claimed(gift, records, today)
+      }
+    }
+  }
+
+  claim if succeeds {
+    every gift in records.gifts {
+      total_for(result.next_claim.repayments, gift.id) <= held(past, gift.id)
+    }
+  }
+
   // Just the gifts that need a warning get one.
   claim if succeeds {
     every finding in result.findings {
@@ -95,6 +118,12 @@ pub fn prepare(
 
   findings = retest(records, today)
   next = next_claim(findings, past, today)
+  prove every finding in findings {
+    if finding.verdict is :qualifies and not finding.is_too_old(today) {
+      records.gifts.has(finding.gift) and may_be_claimed(finding.gift, records, today)
+    }
+  }
+
   additions = Totals(next.additions, ids_of(findings))
   Review {
     added: total_of(next.additions),
