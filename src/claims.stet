@@ -15,7 +15,7 @@ pub data Claim {
   repayments: List<Entry> = [],
 }
 
-pub Claim is Json
+pub Claim is Json { is_saved = true }
 
 pub fn Claim.is_empty(self) -> Bool { @additions.is_empty() and @repayments.is_empty() }
 

@@ -14,6 +14,7 @@ data Options {
   records: cli.File,  // the scheme, gifts, declarations, refunds and benefits
   claims: cli.File,  // the past claims, or a file that holds [] if there are none
   on: Date,  // the date of the claim
+  record: Bool,  // add the claim to CLAIMS, so that it's never made again
   warn_days: Size = default_warning_days,  // list gifts that are this close to their deadline
   explain: Bool,  // also list every gift, and why it does or doesn't qualify
   json: Bool,  // print the whole review as JSON
@@ -29,15 +30,39 @@ fn read_records(file: cli.File) -> Records {
   }
 }
 
-// A missing file isn't taken for an empty one, or a mistyped name would claim every gift again.
-fn read_claims(file: cli.File) -> List<Claim> {
-  json.decode_strict<List<Claim>>(io.read(file.path())) catch json.Error(error) {
+fn decode_claims(saved: [u8]) -> List<Claim> {
+  json.decode_strict<List<Claim>>(saved) catch json.Error(error) {
     fail BadFile { name: "claims", error }
   }
 }
 
 fn run(options: Options) -> Review {
-  prepare(read_records(options.records), read_claims(options.claims), options.on, options.warn_days)
+  claim if not options.record { io.update never called }
+  claim never uses files except [files.read, io.update]
+
+  records = read_records(options.records)
+  path = options.claims.path()
+  if not options.record {
+    return prepare(records, decode_claims(io.read(path)), options.on, options.warn_days)
+  }
+
+  // The claim is prepared inside the update, so that two runs can't both claim the same gifts.
+  var recorded: Review? = none
+  io.update(path, contents => {
+    // A missing file isn't taken for an empty one, or a mistyped name would claim every gift again.
+    saved = contents else fail io.error(path, :missing)
+    past = decode_claims(saved)
+    review = prepare(records, past, options.on, options.warn_days)
+    next = review.next_claim
+    recorded = review
+    if next.is_empty() {
+      copy saved
+    } else {
+      concat([json.pretty(json.encode(past + [next])), "\n"])
+    }
+  })
+
+  recorded else panic("an update that succeeds has run its closure")
 }
 
 fn output(review: Review, options: Options) -> Text {
@@ -56,6 +81,14 @@ fn main() -> u8 {
   }
 
   io.write_stdout(output(review, options)) catch e {
+    next = review.next_claim
+    if options.record and not next.is_empty() {
+      return io.report(
+        3,
+        "topup: claim {next.number} is in the claims file, but output was lost: {e}",
+      )
+    }
+
     return io.report(3, "topup: output was lost: {e}")
   }
 

@@ -1,11 +1,15 @@
 // These tests run the real main on a simulated machine.
-import server/scenarios { CommandResult, read_file, run_command, write_file }
+import server/scenarios {
+  CommandResult, check_all_or_nothing, check_concurrent, read_file, run_command, start_command,
+  write_file,
+}
 
 const example_records: [u8] = embed "../example/records.json"
 const example_claims: [u8] = embed "../example/claims.json"
 const example_report: [u8] = embed "../example/expected.txt"
 
 const preview = "records claims --on 2027-01-09"
+const record = "records claims --on 2027-01-09 --record"
 
 fn with_example(scene: fn()) {
   files = [("records", example_records), ("claims", example_claims)]
@@ -75,4 +79,48 @@ test "faulty input is refused, with the reason" with scenarios {
     write_file("claims", "")
     expect run_command(preview) == refusal(1, "in the claims file, must be JSON, but is empty")
   })
+}
+
+fn saved_claims() -> List<Claim> {
+  json.decode<List<Claim>>(read_file("claims") else panic("the claims file is never removed"))
+}
+
+test "a recorded claim is the one that was printed, and isn't made again" with scenarios {
+  with_example(() => {
+    past = saved_claims()
+    previewed = json.decode<Review>(run_command("{preview} --json").stdout).next_claim
+    expect run_command(record) == CommandResult { stdout: example_report.utf8_lossy() }
+    expect saved_claims() == past + [previewed]
+    expect run_command(record).stdout.starts_with("Nothing to claim or repay on 2027-01-09.\n")
+    expect saved_claims() == past + [previewed]
+  })
+}
+
+test "a refused run records nothing, and doesn't start a new history" with scenarios {
+  with_example(() => {
+    expect run_command("records typo --on 2027-01-09 --record")
+      == refusal(2, `"typo": no such file or folder`)
+    expect read_file("typo") is none
+    edit_records(`"G2"`, `"G1"`)
+    expect run_command(record) == refusal(1, "two gifts have the id G1")
+    expect read_file("claims") == example_claims.utf8_lossy()
+  })
+}
+
+test "a run whose output is lost says that its claim was recorded" with scenarios {
+  with_example(() => {
+    process = start_command(record)
+    process.close_output()
+    expect process.wait_for_exit(1m) == 3
+    expect process.stderr().starts_with("topup: claim 2 is in the claims file, but output was lost")
+    expect saved_claims().size == 2
+  })
+}
+
+test "two runs at once act as if one ran after the other" with scenarios {
+  with_example(() => check_concurrent(each(preview, record), each(preview, record)))
+}
+
+test "whatever fails, the claim is recorded whole or not at all" with scenarios {
+  with_example(() => check_all_or_nothing(record, reads: [preview]))
 }
