@@ -106,6 +106,7 @@ pub fn retest(records: Records, today: Date) -> List<Finding> {
     every i in 1..result.size { result[i - 1].gift.date <= result[i].gift.date }
   }
 
+  check_cancellations(records)
   in_order = records.gifts.sorted_by(gift => (gift.date, gift.id[..]))
   ids = distinct_ids(in_order)
   refunds = Totals(records.refunds, ids)
@@ -186,6 +187,15 @@ table verdict_for(
 type YearlyBenefits { totals: Map<(Text, Int), Amount> }
 
 fn YearlyBenefits.of(self, donor: Text, year: Int) -> Amount { @totals.get((donor, year)) else 0 }
+
+// A cancellation under a mistyped name would leave the donor's gifts being claimed.
+fn check_cancellations(records: Records) {
+  donors =
+    Set.of(records.gifts.map(gift => gift.donor) + records.declarations.map(form => form.donor))
+  for notice in records.cancellations {
+    if not donors.has(notice.donor) { fail Problem.unknown_donor(notice.donor) }
+  }
+}
 
 fn distinct_ids(gifts: [Gift]) -> Set<Text> {
   claim if succeeds {

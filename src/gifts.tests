@@ -113,3 +113,12 @@ test "a gift still qualifies when it's too old to claim" {
   expect not finding.is_too_old(day("2024-04-05"))
   expect finding.is_too_old(day("2024-04-06"))
 }
+
+test "a cancellation has to name someone with a gift or a declaration" {
+  var records = records_of([gift("a", "2020-01-01", 100, donor: "bob")])
+  records.cancellations =
+    ["ann", "bob"].map(donor => cancellation(donor, "2021-01-01", "2020-01-01"))
+  expect verdicts(records) == [:undeclared]
+  records.cancellations.push(cancellation("Ann", "2021-01-01", "2020-01-01"))
+  expect verdicts(records) fails Problem.unknown_donor("Ann")
+}

@@ -91,6 +91,11 @@ fn is_sound(records: Records, given: Gift, qualified: [Gift], today: Str) -> Boo
     and (value == 0 or had + value <= yearly_limit)
 }
 
+fn is_stranger(records: Records, donor: Str) -> Bool {
+  records.gifts.all(given => given.donor != donor)
+    and records.declarations.all(form => form.donor != donor)
+}
+
 type Expected { additions: Lines = [], repayments: Lines = [], expiring: Lines = [] }
 
 // Updates `bank`, which has what the charity holds for each gift.
@@ -168,6 +173,11 @@ test "every claim in a history matches the model's" (
     if records.gifts.first_where(given => kept_of(records, given) < 0) is some(given) {
       expect prepare(records, past, day(today)) fails Problem.over_refunded(given.id)
       _ = records.refunds.pop()
+    }
+
+    if records.cancellations.last() is some(notice) and is_stranger(records, notice.donor) {
+      expect prepare(records, past, day(today)) fails Problem.unknown_donor(notice.donor)
+      _ = records.cancellations.pop()
     }
 
     review = prepare(records, past, day(today))
