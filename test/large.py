@@ -1,0 +1,57 @@
+#!/usr/bin/env python3
+"""Runs the built program, $PROGRAM, through three claims on far more gifts than a station has."""
+import json
+import os
+import subprocess
+from decimal import Decimal
+
+DONORS = 20_000
+GIFTS = 200_000
+
+
+def record(date):
+    command = [os.environ["PROGRAM"], "records", "claims", "--on", date, "--record", "--json"]
+    done = subprocess.run(command, stdout=subprocess.PIPE, check=True)
+    review = json.loads(done.stdout, parse_float=Decimal)
+    return review["added"], review["repaid"], len(review["expiring"])
+
+
+def save(name, value):
+    with open(name, "w") as file:
+        json.dump(value, file)
+
+
+def declaration(donor):
+    return {"donor": f"D{donor}", "signed": "2024-01-01", "covers_from": "2022-01-01"}
+
+
+# Each gift of 40 earns 10, and at first only the even donors have declared.
+records = {
+    "scheme": {
+        "year_ends": {"month": 12, "day": 31},
+        "years_to_claim": 4,
+        "periods": [
+            {"from": "2020-01-01", "tax_percent": 20, "benefit_bands": [{"above": 0, "percent": 25}]}
+        ],
+    },
+    "gifts": [
+        {"id": f"G{n}", "donor": f"D{n % DONORS}", "date": f"2022-{n % 12 + 1:02}-15", "amount": 40}
+        for n in range(GIFTS)
+    ],
+    "declarations": [declaration(donor) for donor in range(0, DONORS, 2)],
+    "benefits": [{"gift": f"G{n}", "amount": 10} for n in range(GIFTS)],
+}
+half = GIFTS // 2
+save("records", records)
+save("claims", [])
+assert record("2025-01-01") == (half * 10, 0, 0)
+
+# The odd donors backdate declarations. Refunds put the even donors' benefits over the limit.
+records["declarations"] += [declaration(donor) for donor in range(1, DONORS, 2)]
+records["refunds"] = [{"gift": f"G{n}", "amount": 1} for n in range(0, GIFTS, 2)]
+save("records", records)
+assert record("2026-12-01") == (half * 10, half * 10, half)
+assert record("2026-12-02") == (0, 0, 0)
+
+with open("claims") as file:
+    assert [claim["number"] for claim in json.load(file)] == [1, 2]
