@@ -27,7 +27,8 @@ pub spec fn held(claims: [Claim], gift: Text) -> Int {
 // Whether `next` has just the right amounts for one gift. A repayment has no deadline.
 pub spec fn corrects(next: Claim, finding: Finding, past: [Claim]) -> Bool {
   id = finding.gift.id
-  shortfall = finding.earned().units - held(past, id)
+  earned = if finding.verdict is :qualifies { finding.top_up.units } else { 0 }
+  shortfall = earned - held(past, id)
   total_for(next.repayments, id) == max(-shortfall, 0)
     and total_for(next.additions, id)
       == if finding.is_too_old(next.date) { 0 } else { max(shortfall, 0) }

@@ -5,7 +5,7 @@ import ./declarations { Cancellation, Cover, Declaration, Register, is_covered }
 import ./entries { Entry, Totals, total_for }
 import ./money { Amount }
 import ./problems { Problem }
-import ./scheme { Scheme, is_in_force, is_top_up, is_within_bands }
+import ./scheme { Scheme, is_in_force, is_in_time, is_top_up, is_within_bands }
 
 pub data Gift { id: Text, donor: Text, date: Date, amount: Amount }
 
@@ -71,6 +71,7 @@ pub spec fn is_right(finding: Finding, earlier: [Finding], records: Records, tod
   kept.units == gift.amount.units - total_for(records.refunds, gift.id)
     and benefits.units == total_for(records.benefits, gift.id)
     and deadline == scheme.deadline(gift.date)
+    and finding.is_too_old(today) == not is_in_time(scheme, gift.date, today)
     and any period in scheme.periods {
       is_within_limits = is_within_bands(period.benefit_bands, kept, benefits)
         and (if period.yearly_benefit_limit is some(limit) {
