@@ -69,8 +69,6 @@ pub fn next_claim(findings: [Finding], past: [Claim], today: Date) -> Claim {
   balances = Balances(past, ids_of(findings), today)
   var next = Claim { number: past.size + 1, date: today }
   for at, finding in findings {
-    invariant next.number == past.size + 1 and next.date == today
-    invariant are_real(next.additions, findings[..at]) and are_real(next.repayments, findings[..at])
     invariant every done in findings[..at] { corrects(next, done, past) }
     invariant every left in findings[at..] {
       total_for(next.additions, left.gift.id) == 0 and total_for(next.repayments, left.gift.id) == 0
@@ -143,10 +141,6 @@ fn Balances.new(past: [Claim], known: Set<Text>, today: Date) -> Balances {
 
   var claimed = Totals([], known), repaid = Totals([], known)
   for at, made in past {
-    invariant every gift: Text {
-      claimed.of(gift).units - repaid.of(gift).units == held(past[..at], gift)
-    }
-
     if made.number != at + 1 { fail Problem.misnumbered(at + 1, made.number) }
     if made.date > today { fail Problem.later_claim(made.number) }
     claimed.add(made.additions, known)

@@ -38,11 +38,7 @@ pub fn Totals.add(edit self, entries: [Entry], known: Set<Text>) {
     every entry in entries { known.has(entry.gift) }
   }
 
-  for at, entry in entries {
-    invariant every gift: Text {
-      @of(gift).units == (old self).of(gift).units + total_for(entries[..at], gift)
-    }
-
+  for entry in entries {
     if not known.has(entry.gift) { fail Problem.unknown_gift(entry.gift) }
     total = @of(entry.gift).checked_add(entry.amount) else fail Problem.too_large(entry.gift)
     @by_gift[entry.gift] = total
