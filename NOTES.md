@@ -20,3 +20,28 @@
 5. Each claim puts everything right: all that we owe is repaid, and all that we can still claim is
    claimed.
 6. Nothing is claimed after its deadline, and a gift whose top-up is about to be lost is listed.
+
+## Other rules
+- A top-up is rounded down to the penny for each gift, and not once for the whole claim.
+- A gift or a declaration that's dated after the claim doesn't count yet. A cancellation, refund or
+  benefit counts as soon as it's in the records.
+- A cancellation also ends a declaration signed on the day it was received. One signed later stands,
+  and may be backdated over the canceled time.
+- Only the claim's deadline limits how far a declaration can be backdated.
+- Benefits may equal a limit. Above it the whole gift is disqualified. The limits are those in force
+  on the gift's date, and a band is set against what's left of the gift after refunds.
+- Only qualifying gifts use up a donor's yearly limit, oldest first, and on one day in the text order
+  of their ids. So backdating a declaration can disqualify a later gift, even after the deadline. A
+  gift with no benefits always passes.
+- A gift can be claimed on the day of its deadline. After that its top-up is kept if it still
+  qualifies, and repaid if it doesn't.
+- A past claim that took too much or too little for a gift is corrected by the difference.
+- A gift that's refunded in full or over a benefit limit isn't listed as about to become too old,
+  since no declaration would save it.
+- An empty claim isn't recorded, and uses no number.
+- Donors and gift ids are matched exactly, including case.
+- Nothing is prepared if two gifts share an id; a gift is older than the first period or is refunded
+  beyond its amount; a refund, benefit or past claim names an unknown gift; a cancellation names
+  someone with no gift or declaration; or past claims aren't numbered 1, 2, 3 and so on, repay more
+  than they claimed for a gift, or are dated after the new claim. So a gift that was ever claimed has
+  to stay in the records.
