@@ -88,13 +88,13 @@ pub fn make_claim(records: Records, edit past: List<Claim>, today: Date) {
 - Its top-up is at the rate in force when it was given, on the part that wasn't refunded.
 - For each gift, the claim repays exactly what's held beyond what it earns, and adds exactly what's
   missing unless it's too old. So it never repays more than is held, and the following claim has
-  nothing for a gift whose verdict and amounts haven't changed.
+  nothing for a gift whose verdict, amounts and deadline haven't changed.
 - The totals added and repaid are the sums of the lines.
 - A qualifying gift is listed as about to become too old just when past claims left some of its
   top-up unclaimed and its deadline is within the warning period. So is a gift whose verdict is that
   its declaration is missing or canceled.
 
-It's also proved that the command writes nothing without `--record`.
+It's also proved that the command changes no file without `--record`.
 
 **Only tested:** that sound input is accepted and faulty input refused; which reason is given for a
 gift that doesn't qualify; the order of gifts given on one day; reading the files, and the printed
