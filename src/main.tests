@@ -18,6 +18,8 @@ fn with_example(scene: fn()) {
 
 fn edit_records(from: Str, to: Str) { write_file("records", example_records.replace(from, to)) }
 
+fn edit_claims(from: Str, to: Str) { write_file("claims", example_claims.replace(from, to)) }
+
 fn refusal(exit_code: u8, message: Str) -> CommandResult {
   CommandResult { exit_code, stderr: "topup: {message}\n" }
 }
@@ -81,6 +83,101 @@ test "faulty input is refused, with the reason" with scenarios {
   })
 }
 
+// Both ways of running refuse the files, and leave the claims as they were.
+fn expect_refused(message: Str) {
+  before = read_file("claims")
+  expect run_command(each(preview, record)) == refusal(1, message)
+  expect read_file("claims") == before
+}
+
+// If one of these were ignored, its gifts would be claimed or repaid a second time.
+test "a misspelled or repeated field in the claims file is refused" with scenarios {
+  with_example(() => {
+    (from, to, reason) = each(
+      (
+        "additions",
+        "aditions",
+        `"[0]": line 5: aditions isn't allowed here. Did you mean additions?`,
+      ),
+      (
+        `"number": 1,`,
+        `"number": 1, "repayment": [],`,
+        `"[0]": line 3: repayment isn't allowed here. Did you mean repayments?`,
+      ),
+      (
+        `"amount": 15`,
+        `"amount": 15, "repaid": 15`,
+        `"[0].additions[1]": line 7: the name at column 37 isn't allowed here`,
+      ),
+      (`"number": 1,`, `"number": 1, "additions": [],`, `"[0].additions": appears twice`),
+    )
+    edit_claims(from, to)
+    expect_refused("in the claims file, {reason}")
+  })
+}
+
+// If one of these were ignored, gifts would be claimed that don't qualify.
+test "a misspelled limit or end date is refused, however deep it is" with scenarios {
+  with_example(() => {
+    (from, to, reason) = each(
+      (
+        "yearly_benefit_limit",
+        "yearly_benefits_limit",
+        `"scheme.periods[0]": line 10: yearly_benefits_limit isn't allowed here. Did you mean yearly_benefit_limit?`,
+      ),
+      (
+        `"donor": "Ann", "signed"`,
+        `"covers_too": "2022-04-06", "donor": "Ann", "signed"`,
+        `"declarations[0]": line 23: covers_too isn't allowed here. Did you mean covers_to?`,
+      ),
+    )
+    edit_records(from, to)
+    expect_refused("in the records file, {reason}")
+  })
+}
+
+test "each fault in the records is named" with scenarios {
+  with_example(() => {
+    (from, to, message) = each(
+      (
+        `"gift": "G3"`,
+        `"gift": "g3"`,
+        "a refund, benefit or past claim names gift g3, which isn't among the gifts",
+      ),
+      (
+        `"Dev", "received"`,
+        `"dev", "received"`,
+        "a cancellation names dev, who has no gift or declaration",
+      ),
+      ("2022-08-14", "2019-04-05", "gift G1 was given before the scheme's first period"),
+      (
+        `"G5", "amount": 100`,
+        `"G5", "amount": 500.01`,
+        "the refunds of gift G5 come to more than the gift",
+      ),
+      (
+        `"refunds": [`,
+        `"refunds": [{ "gift": "G5", "amount": 92233720368547758.07 }, `,
+        "the amounts for gift G5 are too large to work with",
+      ),
+    )
+    edit_records(from, to)
+    expect_refused(message)
+  })
+}
+
+test "each fault in the past claims is named" with scenarios {
+  with_example(() => {
+    (from, to, message) = each(
+      ("additions", "repayments", "past claims repay more for gift G3 than they claimed"),
+      (`"number": 1`, `"number": 2`, "expected past claim 1, but found claim 2"),
+      ("2026-04-30", "2027-01-10", "the new claim can't be dated before claim 1"),
+    )
+    edit_claims(from, to)
+    expect_refused(message)
+  })
+}
+
 fn saved_claims() -> List<Claim> {
   json.decode<List<Claim>>(read_file("claims") else panic("the claims file is never removed"))
 }
@@ -93,6 +190,36 @@ test "a recorded claim is the one that was printed, and isn't made again" with s
     expect saved_claims() == past + [previewed]
     expect run_command(record).stdout.starts_with("Nothing to claim or repay on 2027-01-09.\n")
     expect saved_claims() == past + [previewed]
+  })
+}
+
+test "a claim that only repays, or only adds, is recorded once" with scenarios {
+  with_example(() => {
+    _ = run_command(record)
+    past = saved_claims()
+    (from, to, totals) = each(
+      (`"G5", "amount": 100`, `"G5", "amount": 140`, "Added 0.00, repaid 10.00: 10.00 to pay.\n"),
+      (
+        `"G5", "amount": 100`,
+        `"G5", "amount": 60`,
+        "Added 10.00, repaid 0.00: 10.00 to receive.\n",
+      ),
+    )
+    edit_records(from, to)
+    previewed = json.decode<Review>(run_command("{preview} --json").stdout).next_claim
+    expect run_command(record).stdout.contains(totals)
+    expect saved_claims() == past + [previewed]
+    expect run_command(record).stdout.starts_with("Nothing to claim or repay on 2027-01-09.\n")
+    expect saved_claims() == past + [previewed]
+  })
+}
+
+test "recording prints just what the preview did, whatever the options" with scenarios {
+  with_example(() => {
+    options = each("--warn-days 85", "--warn-days 2000", "--explain", "--json --warn-days 0")
+    previewed = run_command("{preview} {options}")
+    expect previewed.exit_code == 0 and previewed.stdout != example_report.utf8_lossy()
+    expect run_command("{record} {options}") == previewed
   })
 }
 
@@ -114,6 +241,19 @@ test "a run whose output is lost says that its claim was recorded" with scenario
     expect process.wait_for_exit(1m) == 3
     expect process.stderr().starts_with("topup: claim 2 is in the claims file, but output was lost")
     expect saved_claims().size == 2
+  })
+}
+
+test "a run whose output is lost doesn't speak of a claim that it didn't record" with scenarios {
+  with_example(() => {
+    command = each(preview, record)
+    if command == record { _ = run_command(record) }
+    past = saved_claims()
+    process = start_command(command)
+    process.close_output()
+    expect process.wait_for_exit(1m) == 3
+    expect process.stderr().starts_with("topup: output was lost")
+    expect saved_claims() == past
   })
 }
 
