@@ -69,6 +69,13 @@ pub fn Register.cover(self, donor: Text, date: Date, today: Date) -> Cover {
     }
   }
 
+  // A gift is only called canceled if it would be covered without the cancellations.
+  claim every declarations: List<Declaration>, cancellations: List<Cancellation> {
+    if @holds(declarations, cancellations) {
+      (result is not :undeclared) == is_covered(declarations, [], donor, date, today)
+    }
+  }
+
   forms = @declarations.get(donor) else return :undeclared
 
   // A notice that ends the newest declaration ends the older ones too.

@@ -5,7 +5,7 @@ import ./declarations { Cancellation, Cover, Declaration, Register, is_covered }
 import ./entries { Entry, Totals, total_for }
 import ./money { Amount }
 import ./problems { Problem }
-import ./scheme { Scheme, is_in_force, is_in_time, is_top_up, is_within_bands }
+import ./scheme { Period, Scheme, is_in_force, is_in_time, is_top_up, is_within_bands }
 
 pub data Gift { id: Text, donor: Text, date: Date, amount: Amount }
 
@@ -63,26 +63,49 @@ pub spec fn benefits_had(findings: [Finding], scheme: Scheme, donor: Text, year:
 
 // Whether a finding says what the records imply, given the findings for the gifts before it.
 pub spec fn is_right(finding: Finding, earlier: [Finding], records: Records, today: Date) -> Bool {
-  Finding { gift, kept, benefits, top_up, verdict, deadline } = finding
+  Finding { gift, kept, benefits, top_up, deadline, .. } = finding
   scheme = records.scheme
-  in_year = benefits_had(earlier, scheme, gift.donor, scheme.tax_year(gift.date)) + benefits.units
-  is_declared =
-    is_covered(records.declarations, records.cancellations, gift.donor, gift.date, today)
+  had = benefits_had(earlier, scheme, gift.donor, scheme.tax_year(gift.date))
   kept.units == gift.amount.units - total_for(records.refunds, gift.id)
     and benefits.units == total_for(records.benefits, gift.id)
     and deadline == scheme.deadline(gift.date)
     and finding.is_too_old(today) == not is_in_time(scheme, gift.date, today)
     and any period in scheme.periods {
-      is_within_limits = is_within_bands(period.benefit_bands, kept, benefits)
-        and (if period.yearly_benefit_limit is some(limit) {
-          benefits == 0 or in_year <= limit.units
-        })
-
       is_in_force(scheme, period, gift.date)
         and is_top_up(top_up, kept.units, period.tax_percent)
-        and (verdict is :qualifies)
-          == (gift.date <= today and kept > 0 and is_within_limits and is_declared)
+        and has_right_verdict(finding, period, had, records, today)
     }
+}
+
+// Each verdict with all that it means, so that just one fits any gift. `had` is how much of the
+// yearly limit the donor's earlier gifts have used.
+spec fn has_right_verdict(
+  finding: Finding,
+  period: Period,
+  had: Int,
+  records: Records,
+  today: Date,
+) -> Bool {
+  Finding { gift, kept, benefits, .. } = finding
+  Records { declarations, cancellations, .. } = records
+  is_given = gift.date <= today
+  fits_band = is_within_bands(period.benefit_bands, kept, benefits)
+  fits_year = if period.yearly_benefit_limit is some(limit) {
+    benefits == 0 or had + benefits.units <= limit.units
+  }
+
+  is_eligible = is_given and kept > 0 and fits_band and fits_year
+  was_signed = is_covered(declarations, [], gift.donor, gift.date, today)
+  is_declared = is_covered(declarations, cancellations, gift.donor, gift.date, today)
+  match finding.verdict {
+    :not_yet_given => not is_given
+    :refunded => is_given and kept == 0
+    :over_gift_limit => is_given and kept > 0 and not fits_band
+    :over_yearly_limit => is_given and kept > 0 and fits_band and not fits_year
+    :undeclared => is_eligible and not was_signed and not is_declared
+    :canceled => is_eligible and was_signed and not is_declared
+    :qualifies => is_eligible and is_declared
+  }
 }
 
 pub spec fn has_distinct_ids(findings: [Finding]) -> Bool {

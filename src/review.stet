@@ -47,10 +47,11 @@ spec fn is_warning(
 }
 
 spec fn needs_warning(finding: Finding, past: [Claim], today: Date, days: Int) -> Bool {
-  finding.deadline is some(last)
-    and today <= last
-    and time.days_between(today, last) <= days
-    and still_to_claim(finding, past) > 0
+  is_nearly_too_old(finding, today, days) and still_to_claim(finding, past) > 0
+}
+
+spec fn is_nearly_too_old(finding: Finding, today: Date, days: Int) -> Bool {
+  finding.deadline is some(last) and today <= last and time.days_between(today, last) <= days
 }
 
 spec fn still_to_claim(finding: Finding, past: [Claim]) -> Int {
@@ -113,6 +114,18 @@ pub fn prepare(
   claim if succeeds {
     every warning in result.expiring {
       any finding in result.findings { is_warning(warning, finding, past, today, warning_days) }
+    }
+  }
+
+  // The harm, without trusting a verdict: no plain gift's top-up runs out with nobody being told.
+  claim if succeeds {
+    every finding in result.findings {
+      if finding.gift.date <= today
+          and total_for(records.benefits, finding.gift.id) == 0
+          and finding.top_up.units > held(past, finding.gift.id)
+          and is_nearly_too_old(finding, today, warning_days) {
+        any warning in result.expiring { warning.gift == finding.gift }
+      }
     }
   }
 
