@@ -114,6 +114,16 @@ pub spec fn has_distinct_ids(findings: [Finding]) -> Bool {
   }
 }
 
+// The order decides which gifts get a donor's yearly limit.
+pub spec fn is_oldest_first(findings: [Finding]) -> Bool {
+  every i in 0..findings.size {
+    every j in 0..i {
+      (earlier, later) = (findings[j].gift, findings[i].gift)
+      earlier.date < later.date or (earlier.date == later.date and earlier.id <= later.id)
+    }
+  }
+}
+
 // Returns a finding for each gift, in order of date and then of id. A donor's earlier gifts use up
 // their yearly limit first, so a change to one gift can change the verdict on later ones.
 pub fn retest(records: Records, today: Date) -> List<Finding> {
@@ -126,9 +136,7 @@ pub fn retest(records: Records, today: Date) -> List<Finding> {
   }
 
   claim if succeeds { has_distinct_ids(result) }
-  claim if succeeds {
-    every i in 1..result.size { result[i - 1].gift.date <= result[i].gift.date }
-  }
+  claim if succeeds { is_oldest_first(result) }
 
   check_cancellations(records)
   in_order = records.gifts.sorted_by(gift => (gift.date, gift.id[..]))

@@ -39,6 +39,7 @@ fn decode_claims(saved: [u8]) -> List<Claim> {
 fn run(options: Options) -> Review {
   claim if not options.record { io.update never called }
   claim never uses files except [files.read, io.update]
+  claim before prepare(_, _, today, days) { today == options.on and days == options.warn_days }
 
   records = read_records(options.records)
   path = options.claims.path()

@@ -4,7 +4,7 @@ import time { Date }
 import ./claims { Claim, are_real, corrects, held, next_claim }
 import ./declarations { is_covered }
 import ./entries { Entry, Totals, total_for }
-import ./gifts { Finding, Gift, Records, Verdict, ids_of, is_right, retest }
+import ./gifts { Finding, Gift, Records, Verdict, ids_of, is_oldest_first, is_right, retest }
 import ./money { Amount }
 import ./problems { Problem }
 import ./scheme { is_in_time }
@@ -75,10 +75,12 @@ pub fn prepare(
   claim if succeeds {
     Review { next_claim: next, findings, .. } = result
     is_permutation(findings.map(finding => finding.gift), records.gifts)
+      and is_oldest_first(findings)
       and (every at, finding in findings { is_right(finding, findings[..at], records, today) })
       and (every finding in findings { corrects(next, finding, past) })
       and are_real(next.additions, findings)
       and are_real(next.repayments, findings)
+      and next.number == past.size + 1
       and next.date == today
   }
 
@@ -100,6 +102,11 @@ pub fn prepare(
     every gift in records.gifts {
       total_for(result.next_claim.repayments, gift.id) <= held(past, gift.id)
     }
+  }
+
+  // An empty claim is neither sent nor recorded, so it mustn't hide any money.
+  claim if succeeds {
+    result.next_claim.is_empty() == (result.added == 0 and result.repaid == 0)
   }
 
   // Just the gifts that need a warning get one.
