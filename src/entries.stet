@@ -12,6 +12,12 @@ pub spec fn total_for(entries: [Entry], gift: Text) -> Int {
   entries.sum(entry => if entry.gift == gift { entry.amount.units } else { 0 })
 }
 
+pub spec fn total(entries: [Entry]) -> Int { entries.sum(entry => entry.amount.units) }
+
+pub spec fn are_known(entries: [Entry], known: Set<Text>) -> Bool {
+  every entry in entries { known.has(entry.gift) }
+}
+
 pub type Totals { by_gift: Map<Text, Amount> }
 
 pub fn Totals.of(self, gift: Text) -> Amount { @by_gift.get(gift) else 0 }
@@ -20,6 +26,10 @@ pub fn Totals.new(entries: [Entry], known: Set<Text>) -> Totals {
   claim if succeeds {
     every gift: Text { result.of(gift).units == total_for(entries, gift) }
   }
+
+  claim succeeds
+    == (are_known(entries, known)
+      and every gift: Text { total_for(entries, gift) <= Int.max_value() })
 
   var totals = Totals { by_gift: Map() }
   totals.add(entries, known)
@@ -34,13 +44,14 @@ pub fn Totals.add(edit self, entries: [Entry], known: Set<Text>) {
     }
   }
 
-  claim if succeeds {
-    every entry in entries { known.has(entry.gift) }
-  }
+  claim succeeds
+    == (are_known(entries, known) and every gift: Text {
+      (old self).of(gift).units + total_for(entries, gift) <= Int.max_value()
+    })
 
   for entry in entries {
     if not known.has(entry.gift) { fail Problem.unknown_gift(entry.gift) }
-    total = @of(entry.gift).checked_add(entry.amount) else fail Problem.too_large(entry.gift)
-    @by_gift[entry.gift] = total
+    sum = @of(entry.gift).checked_add(entry.amount) else fail Problem.too_large(entry.gift)
+    @by_gift[entry.gift] = sum
   }
 }

@@ -2,8 +2,8 @@
 import json { Json }
 import time { Date }
 import ./declarations { Cancellation, Cover, Declaration, Register, is_covered }
-import ./entries { Entry, Totals, total_for }
-import ./money { Amount }
+import ./entries { Entry, Totals, total, total_for }
+import ./money { Amount, safe_total }
 import ./problems { Problem }
 import ./scheme { Period, Scheme, is_in_force, is_in_time, is_top_up, is_within_bands }
 
@@ -20,6 +20,41 @@ pub data Records {
 }
 
 pub Records is Json
+
+pub spec fn name_only(entries: [Entry], gifts: [Gift]) -> Bool {
+  every entry in entries {
+    any gift in gifts { gift.id == entry.gift }
+  }
+}
+
+pub spec fn are_distinct(gifts: [Gift]) -> Bool {
+  every i in 0..gifts.size {
+    every j in 0..i { gifts[j].id != gifts[i].id }
+  }
+}
+
+spec fn cancels_only_donors(records: Records) -> Bool {
+  every notice in records.cancellations {
+    (any gift in records.gifts { gift.donor == notice.donor })
+      or (any form in records.declarations { form.donor == notice.donor })
+  }
+}
+
+// Whether the records agree with themselves.
+pub spec fn Records.are_sound(self) -> Bool {
+  are_distinct(@gifts)
+    and name_only(@refunds, @gifts)
+    and name_only(@benefits, @gifts)
+    and cancels_only_donors(self)
+    and every gift in @gifts {
+      total_for(@refunds, gift.id) <= gift.amount.units
+        and any period in @scheme.periods { period.from <= gift.date }
+    }
+}
+
+pub spec fn Records.have_safe_totals(self) -> Bool {
+  @gifts.sum(gift => gift.amount.units) <= safe_total and total(@benefits) <= safe_total
+}
 
 pub table Verdict   | words: Str {
   not_yet_given     | "dated in the future"
@@ -137,6 +172,8 @@ pub fn retest(records: Records, today: Date) -> List<Finding> {
 
   claim if succeeds { has_distinct_ids(result) }
   claim if succeeds { is_oldest_first(result) }
+  claim if succeeds { records.are_sound() }
+  claim if records.are_sound() and records.have_safe_totals() { succeeds }
 
   check_cancellations(records)
   in_order = records.gifts.sorted_by(gift => (gift.date, gift.id[..]))
@@ -152,6 +189,11 @@ pub fn retest(records: Records, today: Date) -> List<Finding> {
       yearly.of(donor, year).units == benefits_had(findings, records.scheme, donor, year)
     }
 
+    invariant every donor: Text, year: Int {
+      yearly.of(donor, year).units <= total_among(records.benefits, in_order[..at])
+    }
+
+    proof nothing_counts_twice(records.benefits, in_order[..at + 1])
     period = records.scheme.period_on(gift.date) else fail Problem.no_rate(gift.id)
     kept = Amount.of(gift.amount - refunds.of(gift.id)) else fail Problem.over_refunded(gift.id)
     top_up = period.top_up(kept) else fail Problem.too_large(gift.id)
@@ -166,8 +208,8 @@ pub fn retest(records: Records, today: Date) -> List<Finding> {
       cover: register.cover(gift.donor, gift.date, today),
     )
     if verdict is :qualifies {
-      total = so_far.checked_add(benefits) else fail Problem.too_large(gift.id)
-      yearly.totals[(gift.donor, year)] = total
+      sum = so_far.checked_add(benefits) else fail Problem.too_large(gift.id)
+      yearly.totals[(gift.donor, year)] = sum
     }
 
     deadline = records.scheme.deadline(gift.date)
@@ -198,6 +240,24 @@ pub proof fn yearly_limit_is_kept(
   }
 }
 
+pub spec fn total_among(entries: [Entry], gifts: [Gift]) -> Int {
+  gifts.sum(gift => total_for(entries, gift.id))
+}
+
+pub proof fn nothing_counts_twice(entries: [Entry], gifts: [Gift]) {
+  require are_distinct(gifts)
+  claim total_among(entries, gifts) <= total(entries)
+
+  if gifts.last() is some(last) {
+    rest = gifts[..gifts.size - 1]
+    others = entries.filter(entry => entry.gift != last.id)
+    nothing_counts_twice(others, rest)
+    prove total(entries) == total(others) + total_for(entries, last.id)
+    prove every gift in rest { total_for(others, gift.id) == total_for(entries, gift.id) }
+    prove total_among(others, rest) == total_among(entries, rest)
+  }
+}
+
 // The declaration comes last, so that a gift is only called undeclared if one would save it.
 table verdict_for(
   is_given: Bool,
@@ -222,6 +282,8 @@ fn YearlyBenefits.of(self, donor: Text, year: Int) -> Amount { @totals.get((dono
 
 // A cancellation under a mistyped name would leave the donor's gifts being claimed.
 fn check_cancellations(records: Records) {
+  claim succeeds == cancels_only_donors(records)
+
   donors =
     Set.of(records.gifts.map(gift => gift.donor) + records.declarations.map(form => form.donor))
   for notice in records.cancellations {
@@ -230,9 +292,10 @@ fn check_cancellations(records: Records) {
 }
 
 fn distinct_ids(gifts: [Gift]) -> Set<Text> {
+  claim succeeds == are_distinct(gifts)
   claim if succeeds {
-    every i in 0..gifts.size {
-      every j in 0..i { gifts[j].id != gifts[i].id }
+    every id: Text {
+      result.has(id) == any gift in gifts { gift.id == id }
     }
   }
 

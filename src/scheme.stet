@@ -1,7 +1,7 @@
 // The scheme's rates and limits. The caller supplies every figure.
 import json { Json }
 import time { Date }
-import ./money { Amount }
+import ./money { Amount, safe_total }
 
 pub type Percent = Decimal(2)
 pub type TaxRate = Percent where 0 <= it < 100, "must be at least 0 and below 100"
@@ -66,7 +66,7 @@ pub spec fn is_top_up(top_up: Amount, gift_units: Int, rate: TaxRate) -> Bool {
 // Returns none if the top-up is too large for an Amount.
 pub fn Period.top_up(self, gift: Amount) -> Amount? {
   claim if result is some(top_up) { is_top_up(top_up, gift.units, @tax_percent) }
-  claim if @tax_percent <= 50 { result is not none }
+  claim if @tax_percent <= 50 or gift.units <= safe_total { result is not none }
 
   try gift.mul_div(@tax_percent.units, 10_000 - @tax_percent.units, :down)
 }
