@@ -2,9 +2,11 @@
 // difference. Working from balances is what keeps anything from being claimed or repaid twice.
 import json { Json }
 import time { Date }
-import ./entries { Entry, Totals, total_for }
-import ./gifts { Finding, has_distinct_ids, ids_of }
-import ./money { Amount }
+import ./entries { Entry, Totals, are_known, total, total_for }
+import ./gifts {
+  Finding, Gift, are_distinct, has_distinct_ids, ids_of, name_only, nothing_counts_twice,
+}
+import ./money { Amount, safe_total }
 import ./problems { Problem }
 
 // Claims are numbered from 1. Each entry's amount is a top-up, and not the gift's own amount.
@@ -22,6 +24,23 @@ pub fn Claim.is_empty(self) -> Bool { @additions.is_empty() and @repayments.is_e
 // What the charity holds for a gift after these claims.
 pub spec fn held(claims: [Claim], gift: Text) -> Int {
   claims.sum(each => total_for(each.additions, gift) - total_for(each.repayments, gift))
+}
+
+pub spec fn total_of_lines(past: [Claim]) -> Int {
+  past.sum(made => total(made.additions) + total(made.repayments))
+}
+
+spec fn are_in_sequence(past: [Claim], today: Date) -> Bool {
+  every at, made in past { made.number == at + 1 and made.date <= today }
+}
+
+// Whether these could be all the claims that were made for these gifts, up to today.
+pub spec fn is_sound_history(past: [Claim], gifts: [Gift], today: Date) -> Bool {
+  are_in_sequence(past, today)
+    and (every made in past {
+      name_only(made.additions, gifts) and name_only(made.repayments, gifts)
+    })
+    and every gift in gifts { held(past, gift.id) >= 0 }
 }
 
 // Whether `next` has just the right amounts for one gift. A repayment has no deadline.
@@ -52,8 +71,12 @@ pub fn next_claim(findings: [Finding], past: [Claim], today: Date) -> Claim {
     are_real(result.additions, findings) and are_real(result.repayments, findings)
   }
 
+  spec gifts = findings.map(finding => finding.gift)
+  claim if succeeds { is_sound_history(past, gifts, today) }
+  claim if is_sound_history(past, gifts, today) and total_of_lines(past) <= safe_total { succeeds }
   claim if succeeds {
-    every finding in findings { held(past, finding.gift.id) >= 0 }
+    total(result.additions) <= findings.sum(finding => finding.top_up.units)
+      and total(result.repayments) <= gifts.sum(gift => held(past, gift.id))
   }
 
   claim if succeeds {
@@ -113,6 +136,24 @@ pub proof fn nothing_is_done_twice(first: Claim, second: Claim, finding: Finding
   claim total_for(second.repayments, finding.gift.id) == 0
 }
 
+pub proof fn holdings_fit(past: [Claim], gifts: [Gift]) {
+  require are_distinct(gifts)
+  claim gifts.sum(gift => held(past, gift.id)) <= total_of_lines(past)
+
+  if past.last() is some(last) {
+    earlier = past[..past.size - 1]
+    holdings_fit(earlier, gifts)
+    nothing_counts_twice(last.additions, gifts)
+    prove every gift in gifts {
+      held(past, gift.id) <= held(earlier, gift.id) + total_for(last.additions, gift.id)
+    }
+
+    prove gifts.sum(gift => held(past, gift.id))
+      <= gifts.sum(gift => held(earlier, gift.id))
+        + gifts.sum(gift => total_for(last.additions, gift.id))
+  }
+}
+
 fn repayment_note(finding: Finding) -> Text {
   if finding.verdict is not :qualifies { return finding.verdict.words }
   if finding.kept < finding.gift.amount { "partly refunded" } else { "too much was claimed" }
@@ -139,8 +180,21 @@ fn Balances.new(past: [Claim], known: Set<Text>, today: Date) -> Balances {
     }
   }
 
+  spec is_orderly = are_in_sequence(past, today) and every made in past {
+    are_known(made.additions, known) and are_known(made.repayments, known)
+  }
+
+  claim if succeeds { is_orderly }
+  claim if is_orderly and total_of_lines(past) <= safe_total { succeeds }
+
   var claimed = Totals([], known), repaid = Totals([], known)
   for at, made in past {
+    invariant every gift: Text {
+      claimed.of(gift).units + repaid.of(gift).units <= total_of_lines(past[..at])
+    }
+
+    prove total_of_lines(past[..at]) + total(made.additions) + total(made.repayments)
+      <= total_of_lines(past)
     if made.number != at + 1 { fail Problem.misnumbered(at + 1, made.number) }
     if made.date > today { fail Problem.later_claim(made.number) }
     claimed.add(made.additions, known)

@@ -258,6 +258,21 @@ pub proof fn nothing_counts_twice(entries: [Entry], gifts: [Gift]) {
   }
 }
 
+// At the highest rate, 99.99%, a gift earns 9,999 times itself.
+pub proof fn top_ups_fit(findings: [Finding], records: Records, today: Date) {
+  require is_permutation(findings.map(finding => finding.gift), records.gifts)
+  require every at, finding in findings { is_right(finding, findings[..at], records, today) }
+  claim findings.sum(finding => finding.top_up.units)
+    <= 9999 * records.gifts.sum(gift => gift.amount.units)
+
+  permutation_sum(findings.map(finding => finding.gift), records.gifts, gift => gift.amount.units)
+  prove every finding in findings { finding.top_up.units <= 9999 * finding.gift.amount.units }
+  prove findings.sum(finding => finding.gift.amount.units)
+    == findings.map(finding => finding.gift).sum(gift => gift.amount.units)
+  prove findings.sum(finding => finding.top_up.units)
+    <= 9999 * findings.sum(finding => finding.gift.amount.units)
+}
+
 // The declaration comes last, so that a gift is only called undeclared if one would save it.
 table verdict_for(
   is_given: Bool,

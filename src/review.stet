@@ -1,11 +1,15 @@
 // The library's entry point. `prepare` only computes: it reads no clock and saves nothing.
 import json { Json }
 import time { Date }
-import ./claims { Claim, are_real, corrects, held, next_claim }
+import ./claims {
+  Claim, are_real, corrects, held, is_sound_history, next_claim, holdings_fit, total_of_lines,
+}
 import ./declarations { is_covered }
 import ./entries { Entry, Totals, total_for }
-import ./gifts { Finding, Gift, Records, Verdict, ids_of, is_oldest_first, is_right, retest }
-import ./money { Amount }
+import ./gifts {
+  Finding, Gift, Records, Verdict, ids_of, is_oldest_first, is_right, retest, top_ups_fit,
+}
+import ./money { Amount, safe_total }
 import ./problems { Problem }
 import ./scheme { is_in_time }
 
@@ -70,6 +74,13 @@ pub fn prepare(
   today: Date,
   warning_days: Size = default_warning_days,
 ) -> Review {
+  // Faulty input is always refused. Sound input never is, unless it comes to trillions.
+  spec is_sound = records.are_sound() and is_sound_history(past, records.gifts, today)
+  claim if succeeds { is_sound }
+  claim if is_sound and records.have_safe_totals() and total_of_lines(past) <= safe_total {
+    succeeds
+  }
+
   // Every gift is judged by the records, and the claim has the right amounts for it and nothing
   // else.
   claim if succeeds {
@@ -144,6 +155,8 @@ pub fn prepare(
     }
   }
 
+  proof holdings_fit(past, findings.map(finding => finding.gift))
+  proof top_ups_fit(findings, records, today)
   additions = Totals(next.additions, ids_of(findings))
   Review {
     added: total_of(next.additions),
@@ -172,6 +185,7 @@ fn warning_for(finding: Finding, addition: Amount, today: Date, days: Int) -> Ex
 
 fn total_of(lines: [Entry]) -> Amount {
   claim if succeeds { result.units == lines.sum(line => line.amount.units) }
+  claim succeeds == (lines.sum(line => line.amount.units) <= Int.max_value())
 
   var total: Amount = 0
   for line in lines {
