@@ -74,6 +74,9 @@ pub fn prepare(
   today: Date,
   warning_days: Size = default_warning_days,
 ) -> Review {
+  claim never panics
+  claim terminates
+
   // Faulty input is always refused. Sound input never is, unless it comes to trillions.
   spec is_sound = records.are_sound() and is_sound_history(past, records.gifts, today)
   claim if succeeds { is_sound }

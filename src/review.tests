@@ -55,6 +55,28 @@ test "a claim whose total doesn't fit is refused" {
   expect prepare(records, [], day("2022-01-01")) fails Problem.too_large("e")
 }
 
+test "nine trillion is claimed at the highest rate, and a top-up that doesn't fit is refused" {
+  var records = records_of([gift("a", "2020-06-01", 9_000_000_000_000)])
+  records.scheme.periods[1].tax_percent = 99.99
+  expect prepare(records, [], day("2022-01-01")).added == 89_991_000_000_000_000
+  records.gifts[0].amount = 10_000_000_000_000
+  expect prepare(records, [], day("2022-01-01")) fails Problem.too_large("a")
+}
+
+test "a year's benefits that don't fit are refused" {
+  most = Money.units(Int.max_value())
+  var records = records_of([gift("a", "2020-06-01", 1), gift("b", "2020-06-02", 1)])
+  records.scheme.periods[1].benefit_bands[0].base = most
+  records.scheme.periods[1].yearly_benefit_limit = none
+  records.benefits = [entry("a", most), entry("b", 0.01)]
+  expect prepare(records, [], day("2022-01-01")) fails Problem.too_large("b")
+}
+
+test "a gift whose deadline is beyond the calendar is claimed, with no warning" {
+  review = prepare(records_of([gift("a", "9999-12-31", 100)]), [], day("9999-12-31"))
+  expect review.added == 25 and review.expiring.is_empty()
+}
+
 test "a charity with no gifts has nothing to claim" {
   review = prepare(records_of([]), [], day("2022-01-01"))
   expect review.next_claim.is_empty() and review.expiring.is_empty()
