@@ -6,7 +6,7 @@ import ./entries { Entry }
 import ./gifts { Gift, Records }
 import ./money { Money }
 import ./problems { Problem }
-import ./review { prepare }
+import ./review { Review, prepare }
 import ./samples { cancellation, day, declaration, entry, gift, sample_scheme }
 
 // Few values, on either side of each boundary, so that steps often meet.
@@ -17,6 +17,7 @@ const dates: List<Text> = [
 
 const gift_pennies: List<Int> = [3, 10_000, 10_020, 100_001, 1_000_000, 2_000_000]
 const part_pennies: List<Int> = [1, 2500, 2501, 20_000, 25_000, 30_000]
+const hand_pennies: List<Int> = [0, 1, 2499, 2500, 2820, 250_000]
 
 type When = Int where 0 <= it < 12
 type Choice = Int where 0 <= it < 6
@@ -29,6 +30,11 @@ type Step =
   | thank(gift: Choice, value: Choice)
   | refund(gift: Choice, amount: Choice)
   | wait
+
+// What the treasurer does after a step.
+type Filing = sent | not_sent | by_hand(added: HandLines, repaid: HandLines)
+type HandLine { gift: Choice, amount: Choice }
+type HandLines = List<HandLine> where it.size <= 3
 
 // Each gift's id, with an amount in pennies.
 type Lines = List<(Text, Int)>
@@ -96,12 +102,16 @@ fn is_stranger(records: Records, donor: Str) -> Bool {
     and records.declarations.all(form => form.donor != donor)
 }
 
+fn oldest_first(records: Records) -> List<Gift> {
+  records.gifts.sorted_by(each => "{each.date} {each.id}")
+}
+
 type Expected { additions: Lines = [], repayments: Lines = [], expiring: Lines = [] }
 
 // Updates `bank`, which has what the charity holds for each gift.
 fn expected_on(records: Records, edit bank: Map<Text, Int>, today: Str) -> Expected {
   var expected = Expected {}, qualified = List<Gift>()
-  for given in records.gifts.sorted_by(each => "{each.date} {each.id}") {
+  for given in oldest_first(records) {
     could_qualify = is_sound(records, given, qualified, today)
     qualifies = could_qualify and is_declared(records, given, today)
     if qualifies { qualified.push(given) }
@@ -156,38 +166,104 @@ fn Records.pick(self, choice: Choice) -> Text? {
   if @gifts.is_empty() { none } else { @gifts[choice % @gifts.size].id }
 }
 
+fn Records.hand_entry(self, line: HandLine) -> Entry? {
+  entry(try @pick(line.gift), Money.units(hand_pennies[line.amount]))
+}
+
 fn lines_of(entries: [Entry]) -> Lines { entries.map(each => (each.gift, each.amount.units)) }
+
+// The charity's books, with the model's own account of what it holds for each gift.
+type History { records: Records, now: When, past: List<Claim> = [], bank: Map<Text, Int> = Map() }
+
+fn History.new(start: When) -> History {
+  var records = Records { scheme: sample_scheme(), gifts: [] }
+  records.declarations.push(declaration("ann", dates[0], dates[2]))
+  History { records, now: start }
+}
+
+fn History.today(self) -> Text { dates[@now] }
+
+fn History.review(self) -> Review { prepare(@records, @past, day(@today())) }
+
+// A step that makes the records contradict themselves has to be refused, and is then undone.
+fn History.take_step(edit self, step: Step) {
+  @records.apply(step)
+  if step is :wait { @now = min(@now + 1, dates.size - 1) }
+  if @records.gifts.first_where(given => kept_of(@records, given) < 0) is some(given) {
+    expect @review() fails Problem.over_refunded(given.id)
+    _ = @records.refunds.pop()
+  }
+
+  if @records.cancellations.last() is some(notice) and is_stranger(@records, notice.donor) {
+    expect @review() fails Problem.unknown_donor(notice.donor)
+    _ = @records.cancellations.pop()
+  }
+}
+
+// Compares the next claim with the model's, and returns it with what would be held after it.
+fn History.preview(self) -> (Claim, Map<Text, Int>) {
+  review = @review()
+  var bank = @bank
+  expect expected_on(@records, edit bank, @today()) == Expected {
+    additions: lines_of(review.next_claim.additions),
+    repayments: lines_of(review.next_claim.repayments),
+    expiring: review.expiring.map(warning => (warning.gift.id, warning.at_stake.units)),
+  }
+
+  (review.next_claim, bank)
+}
+
+fn History.send(edit self) {
+  (next, bank) = @preview()
+  @past.push(next)
+  @bank = bank
+  expect @review().next_claim.is_empty()
+}
+
+// Files a claim that pays no heed to the rules, and may name a gift several times. If it repays
+// more than was claimed, the history has to be refused, and the claim is then taken out.
+fn History.file_by_hand(edit self, added: [HandLine], repaid: [HandLine]) {
+  additions = added.filter_map(line => @records.hand_entry(line))
+  repayments = repaid.filter_map(line => @records.hand_entry(line))
+  @past.push(Claim { number: @past.size + 1, date: day(@today()), additions, repayments })
+  var bank = @bank
+  for line in additions { bank.get_or_insert(line.gift, 0) += line.amount.units }
+  for line in repayments { bank.get_or_insert(line.gift, 0) -= line.amount.units }
+  if oldest_first(@records).first_where(given => (bank.get(given.id) else 0) < 0) is some(given) {
+    expect @review() fails Problem.over_repaid(given.id)
+    _ = @past.pop()
+  } else {
+    @bank = bank
+  }
+}
+
+fn History.take_turn(edit self, step: Step, filing: Filing) {
+  @take_step(step)
+  match filing {
+    :sent => @send()
+    :not_sent => _ = @preview()
+    :by_hand(added, repaid) => {
+      @file_by_hand(added, repaid)
+      _ = @preview()
+    }
+  }
+}
 
 test "every claim in a history matches the model's" (
   start: When,
   opening: [Step; 12],
   steps: List<Step>,
 ) {
-  var records = Records { scheme: sample_scheme(), gifts: [] }
-  records.declarations.push(declaration("ann", dates[0], dates[2]))
-  var past = List<Claim>(), bank = Map<Text, Int>(), now: Int = start
-  for step in copy opening[..] + steps {
-    records.apply(step)
-    if step is :wait { now = min(now + 1, dates.size - 1) }
-    today = dates[now]
-    if records.gifts.first_where(given => kept_of(records, given) < 0) is some(given) {
-      expect prepare(records, past, day(today)) fails Problem.over_refunded(given.id)
-      _ = records.refunds.pop()
-    }
+  var history = History(start)
+  for step in copy opening[..] + steps { history.take_turn(step, :sent) }
+}
 
-    if records.cancellations.last() is some(notice) and is_stranger(records, notice.donor) {
-      expect prepare(records, past, day(today)) fails Problem.unknown_donor(notice.donor)
-      _ = records.cancellations.pop()
-    }
-
-    review = prepare(records, past, day(today))
-    expect expected_on(records, edit bank, today) == Expected {
-      additions: lines_of(review.next_claim.additions),
-      repayments: lines_of(review.next_claim.repayments),
-      expiring: review.expiring.map(warning => (warning.gift.id, warning.at_stake.units)),
-    }
-
-    past.push(review.next_claim)
-    expect prepare(records, past, day(today)).next_claim.is_empty()
-  }
+test "claims that were made by hand, or never sent, are put right as the model says" (
+  start: When,
+  opening: [(Step, Filing); 12],
+  turns: List<(Step, Filing)>,
+) {
+  var history = History(start)
+  for (step, filing) in copy opening[..] + turns { history.take_turn(step, filing) }
+  history.send()
 }
