@@ -1,20 +1,16 @@
 // Plays generated histories against a slow model, which calls none of the library's code. The model
-// counts in pennies, compares dates as text and has the sample scheme's figures written into it.
+// counts in pennies and compares dates as text.
 import ./claims { Claim }
 import ./declarations { Declaration }
 import ./entries { Entry }
 import ./gifts { Gift, Records }
-import ./money { Money }
+import ./money { Amount, Money }
 import ./problems { Problem }
 import ./review { Review, prepare }
 import ./samples { cancellation, day, declaration, entry, gift, sample_scheme }
+import ./scheme { Band, Period, Scheme, Share, TaxRate, YearEnd }
 
 // Few values, on either side of each boundary, so that steps often meet.
-const dates: List<Text> = [
-  "2007-04-06", "2008-04-05", "2008-04-06", "2008-09-01", "2009-04-05", "2009-04-06",
-  "2012-01-05", "2012-01-06", "2012-04-05", "2012-04-06", "2013-04-05", "2013-04-06",
-]
-
 const gift_pennies: List<Int> = [3, 10_000, 10_020, 100_001, 1_000_000, 2_000_000]
 const part_pennies: List<Int> = [1, 2500, 2501, 20_000, 25_000, 30_000]
 const hand_pennies: List<Int> = [0, 1, 2499, 2500, 2820, 250_000]
@@ -43,19 +39,45 @@ fn pennies_for(entries: [Entry], id: Str) -> Int {
   entries.filter(each => each.gift == id).sum(each => each.amount.units)
 }
 
-fn year_of(given: Gift) -> Int {
-  if "{given.date}"[5..] > "04-05" { given.date.year + 1 } else { given.date.year }
+fn end_of_year(scheme: Scheme, year: Int) -> Text {
+  YearEnd { month, day: last } = scheme.year_ends
+  is_missing = month == 2 and last == 29 and year % 4 != 0
+  "{year}-{month.zero_pad(2)}-{(if is_missing { 28 } else { last }).zero_pad(2)}"
+}
+
+fn days_after(date: Str, days: Int) -> Text {
+  "{day(date).plus_days(days) else panic("a test's dates are far from the calendar's ends")}"
+}
+
+fn year_of(scheme: Scheme, given: Gift) -> Int {
+  year = given.date.year
+  if "{given.date}" > end_of_year(scheme, year) { year + 1 } else { year }
 }
 
 fn kept_of(records: Records, given: Gift) -> Int {
   given.amount.units - pennies_for(records.refunds, given.id)
 }
 
-fn is_early(given: Gift) -> Bool { "{given.date}" < "2008-04-06" }
+fn terms_of(scheme: Scheme, given: Gift) -> Period {
+  scheme.periods.filter(period => period.from <= given.date).max_by(period => period.from)
+    else panic("no gift is older than the first period")
+}
 
 fn top_up_of(records: Records, given: Gift) -> Int {
-  kept = kept_of(records, given)
-  if is_early(given) { kept * 22 / 78 } else { kept / 4 }
+  rate = terms_of(records.scheme, given).tax_percent.units
+  kept_of(records, given) * rate / (10_000 - rate)
+}
+
+fn benefit_limit(terms: Period, kept: Int) -> Int {
+  var limit = 0
+  for band in terms.benefit_bands {
+    excess = kept - band.above.units
+    if excess > 0 {
+      limit = band.base.units + excess * band.percent.units / 10_000
+    }
+  }
+
+  limit
 }
 
 fn is_declared(records: Records, given: Gift, today: Str) -> Bool {
@@ -79,22 +101,16 @@ fn is_declared(records: Records, given: Gift, today: Str) -> Bool {
 fn is_sound(records: Records, given: Gift, qualified: [Gift], today: Str) -> Bool {
   kept = kept_of(records, given)
   value = pennies_for(records.benefits, given.id)
-  limit = if kept <= 10_000 {
-    kept / 4
-  } else if is_early(given) {
-    max(2500, kept / 40)
-  } else {
-    2000 + kept / 20
-  }
-
+  scheme = records.scheme
+  terms = terms_of(scheme, given)
   had = qualified
-    .filter(other => other.donor == given.donor and year_of(other) == year_of(given))
+    .filter(
+      other => other.donor == given.donor and year_of(scheme, other) == year_of(scheme, given)
+    )
     .sum(other => pennies_for(records.benefits, other.id))
-  yearly_limit = if is_early(given) { 25_000 } else { 50_000 }
-  "{given.date}" <= today
-    and kept > 0
-    and value <= limit
-    and (value == 0 or had + value <= yearly_limit)
+  is_over_year =
+    terms.yearly_benefit_limit is some(limit) and value > 0 and had + value > limit.units
+  "{given.date}" <= today and kept > 0 and value <= benefit_limit(terms, kept) and not is_over_year
 }
 
 fn is_stranger(records: Records, donor: Str) -> Bool {
@@ -109,7 +125,12 @@ fn oldest_first(records: Records) -> List<Gift> {
 type Expected { additions: Lines = [], repayments: Lines = [], expiring: Lines = [] }
 
 // Updates `bank`, which has what the charity holds for each gift.
-fn expected_on(records: Records, edit bank: Map<Text, Int>, today: Str) -> Expected {
+fn expected_on(
+  records: Records,
+  edit bank: Map<Text, Int>,
+  today: Str,
+  warning_days: Int,
+) -> Expected {
   var expected = Expected {}, qualified = List<Gift>()
   for given in oldest_first(records) {
     could_qualify = is_sound(records, given, qualified, today)
@@ -122,13 +143,11 @@ fn expected_on(records: Records, edit bank: Map<Text, Int>, today: Str) -> Expec
       balance = due
     }
 
-    last_year = year_of(given) + 4
-    if today > "{last_year}-04-05" { continue }
+    deadline =
+      end_of_year(records.scheme, year_of(records.scheme, given) + records.scheme.years_to_claim)
+    if today > deadline { continue }
     at_stake = top_up_of(records, given) - balance
-
-    // These are the last 90 days of a leap year, or of any other.
-    warned_from = if last_year % 4 == 0 { "{last_year}-01-06" } else { "{last_year}-01-05" }
-    if could_qualify and at_stake > 0 and today >= warned_from {
+    if could_qualify and at_stake > 0 and days_after(today, warning_days) >= deadline {
       expected.expiring.push((given.id, at_stake))
     }
 
@@ -143,7 +162,7 @@ fn expected_on(records: Records, edit bank: Map<Text, Int>, today: Str) -> Expec
 
 fn part(id: Str, choice: Choice) -> Entry { entry(id, Money.units(part_pennies[choice])) }
 
-fn Records.apply(edit self, step: Step) {
+fn Records.apply(edit self, step: Step, dates: [Text]) {
   match step {
     :give(donor, date, amount, benefit) => {
       id = "g{@gifts.size}"
@@ -172,23 +191,45 @@ fn Records.hand_entry(self, line: HandLine) -> Entry? {
 
 fn lines_of(entries: [Entry]) -> Lines { entries.map(each => (each.gift, each.amount.units)) }
 
-// The charity's books, with the model's own account of what it holds for each gift.
-type History { records: Records, now: When, past: List<Claim> = [], bank: Map<Text, Int> = Map() }
+// Twelve dates in order, around the ends of two tax years, the first warning and two deadlines.
+fn dates_for(scheme: Scheme, warning_days: Size) -> List<Text> {
+  ends = [2008, 2009, 2008 + scheme.years_to_claim, 2009 + scheme.years_to_claim].map(
+    year => end_of_year(scheme, year)
+  )
+  others: List<Text> = [
+    days_after(end_of_year(scheme, 2007), 1),
+    days_after(ends[0], 149),
+    days_after(ends[2], -warning_days - 1),
+    days_after(ends[2], -warning_days),
+  ]
 
-fn History.new(start: When) -> History {
-  var records = Records { scheme: sample_scheme(), gifts: [] }
-  records.declarations.push(declaration("ann", dates[0], dates[2]))
-  History { records, now: start }
+  (ends + ends.map(end => days_after(end, 1)) + others).sorted()
 }
 
-fn History.today(self) -> Text { dates[@now] }
+// The charity's books, with the model's own account of what it holds for each gift.
+type History {
+  records: Records,
+  warning_days: Size,
+  dates: List<Text>,
+  now: When,
+  past: List<Claim> = [],
+  bank: Map<Text, Int> = Map(),
+}
 
-fn History.review(self) -> Review { prepare(@records, @past, day(@today())) }
+fn History.new(scheme: Scheme, warning_days: Size, start: When) -> History {
+  dates = dates_for(scheme, warning_days)
+  declarations = [declaration("ann", dates[0], dates[2])]
+  History { records: Records { scheme, gifts: [], declarations }, warning_days, dates, now: start }
+}
+
+fn History.today(self) -> Text { @dates[@now] }
+
+fn History.review(self) -> Review { prepare(@records, @past, day(@today()), @warning_days) }
 
 // A step that makes the records contradict themselves has to be refused, and is then undone.
 fn History.take_step(edit self, step: Step) {
-  @records.apply(step)
-  if step is :wait { @now = min(@now + 1, dates.size - 1) }
+  @records.apply(step, @dates)
+  if step is :wait { @now = min(@now + 1, @dates.size - 1) }
   if @records.gifts.first_where(given => kept_of(@records, given) < 0) is some(given) {
     expect @review() fails Problem.over_refunded(given.id)
     _ = @records.refunds.pop()
@@ -204,7 +245,7 @@ fn History.take_step(edit self, step: Step) {
 fn History.preview(self) -> (Claim, Map<Text, Int>) {
   review = @review()
   var bank = @bank
-  expect expected_on(@records, edit bank, @today()) == Expected {
+  expect expected_on(@records, edit bank, @today(), @warning_days) == Expected {
     additions: lines_of(review.next_claim.additions),
     repayments: lines_of(review.next_claim.repayments),
     expiring: review.expiring.map(warning => (warning.gift.id, warning.at_stake.units)),
@@ -254,7 +295,7 @@ test "every claim in a history matches the model's" (
   opening: [Step; 12],
   steps: List<Step>,
 ) {
-  var history = History(start)
+  var history = History(sample_scheme(), 90, start)
   for step in copy opening[..] + steps { history.take_turn(step, :sent) }
 }
 
@@ -263,7 +304,93 @@ test "claims that were made by hand, or never sent, are put right as the model s
   opening: [(Step, Filing); 12],
   turns: List<(Step, Filing)>,
 ) {
-  var history = History(start)
+  var history = History(sample_scheme(), 90, start)
   for (step, filing) in copy opening[..] + turns { history.take_turn(step, filing) }
   history.send()
+}
+
+// The figures that generated schemes are made from.
+const year_ends: List<(Int, Int)> = [(4, 5), (12, 31), (1, 1), (2, 28), (2, 29), (6, 30)]
+const warning_periods: List<Size> = [0, 1, 30, 90, 200, 366]
+const tax_rates: List<TaxRate> = [20, 0, 0.01, 33.33, 50, 99.99]
+const yearly_limits: List<Amount?> = [none, 0, 25, 50.01, 250, 500]
+const band_starts: List<Amount> = [0, 100, 10_000]
+const band_bases: List<Amount> = [0, 0, 0.01, 25, 25.01, 250]
+const band_shares: List<Share> = [25, 0, 0.01, 2.5, 5, 100]
+
+type Terms { rate: Choice, yearly_limit: Choice, bands: [(Choice, Choice)?; 3] }
+
+// The terms may change on each date that a gift can have, even in the middle of a tax year.
+type SchemePlan {
+  year_end: Choice,
+  years_to_claim: Choice,
+  warning: Choice,
+  first: Terms,
+  changes: List<(Choice, Terms)>,
+}
+
+fn Terms.period(self, from: Str) -> Period {
+  var bands = List<Band>()
+  for at, band in @bands {
+    if band is some((base, share)) {
+      bands.push(Band {
+        above: band_starts[at],
+        base: band_bases[base],
+        percent: band_shares[share],
+      })
+    }
+  }
+
+  Period {
+    from: day(from),
+    tax_percent: tax_rates[@rate],
+    benefit_bands: bands,
+    yearly_benefit_limit: yearly_limits[@yearly_limit],
+  }
+}
+
+fn SchemePlan.history(self, start: When) -> History {
+  (month, last) = year_ends[@year_end]
+  bare = Scheme {
+    year_ends: YearEnd { month, day: last },
+    years_to_claim: @years_to_claim,
+    periods: [],
+  }
+
+  warning_days = warning_periods[@warning]
+  dates = dates_for(bare, warning_days)
+  var periods =
+    [@first.period(dates[0])] + @changes.map(((from, terms)) => terms.period(dates[from]))
+  periods.sort_by(period => period.from)
+  periods.dedup_by(period => period.from)
+  History(Scheme { ..bare, periods }, warning_days, start)
+}
+
+test "histories under any scheme match the model's" (
+  plan: SchemePlan,
+  start: When,
+  opening: [Step; 12],
+  turns: List<(Step, Filing)>,
+) {
+  var history = plan.history(start)
+  for step in opening { history.take_turn(step, :sent) }
+  for (step, filing) in turns { history.take_turn(step, filing) }
+}
+
+// This keeps the model honest, and keeps the first two tests on the sample scheme's boundaries.
+test "the model gives the sample scheme's figures, as worked out by hand" {
+  scheme = sample_scheme()
+  expect dates_for(scheme, 90) == [
+    "2007-04-06", "2008-04-05", "2008-04-06", "2008-09-01", "2009-04-05", "2009-04-06",
+    "2012-01-05", "2012-01-06", "2012-04-05", "2012-04-06", "2013-04-05", "2013-04-06",
+  ]
+
+  kept = each(gift_pennies)
+  records = Records { scheme, gifts: [] }
+  early = gift("a", "2008-04-05", Money.units(kept))
+  late = gift("b", "2008-04-06", Money.units(kept))
+  expect year_of(scheme, early) == 2008 and year_of(scheme, late) == 2009
+  expect top_up_of(records, early) == kept * 22 / 78 and top_up_of(records, late) == kept / 4
+  expect [early, late].map(given => benefit_limit(terms_of(scheme, given), kept))
+    == if kept <= 10_000 { [kept / 4, kept / 4] } else { [max(2500, kept / 40), 2000 + kept / 20] }
 }
