@@ -45,6 +45,15 @@ test "each refund repays its own part, and a benefit the rest" {
   expect station.file("2021-04-01") == "a -15.00 benefits over the limit for the gift"
 }
 
+test "a refund that's taken out of the records is claimed back" {
+  var station = charity()
+  _ = station.file("2021-01-01")
+  station.records.refunds.push(entry("a", 10))
+  _ = station.file("2021-02-01")
+  station.records.refunds.clear()
+  expect station.file("2021-03-01") == "a +2.50 too little was claimed"
+}
+
 test "the deadline stops additions, and not repayments" {
   var late = charity(), prompt = charity()
   expect late.file("2025-04-06") == ""

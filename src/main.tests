@@ -46,6 +46,19 @@ test "the options choose what's shown" with scenarios {
   })
 }
 
+test "the warning is 90 days unless another is chosen" with scenarios {
+  with_example(() => {
+    expect not run_command("records claims --on 2027-01-04").stdout.contains("too old")
+    expect run_command("records claims --on 2027-01-05").stdout.contains("too old")
+  })
+}
+
+test "JSON output is the same with --explain" with scenarios {
+  with_example(() => {
+    expect run_command("{preview} --json --explain") == run_command("{preview} --json")
+  })
+}
+
 test "a name can't forge a line of the report" with scenarios {
   with_example(() => {
     edit_records("Bryn", `Bryn\nG9\u001b`)
@@ -136,6 +149,25 @@ test "a misspelled limit or end date is refused, however deep it is" with scenar
   })
 }
 
+// A default for any of these would be a guess about money.
+test "a field that's needed can't be left out" with scenarios {
+  with_example(() => {
+    (file, text, field) = each(
+      ("claims", `"number": 1,`, "[0].number"),
+      ("claims", `"date": "2026-04-30",`, "[0].date"),
+      ("claims", `, "amount": 15`, "[0].additions[1].amount"),
+      ("records", `"years_to_claim": 4,`, "scheme.years_to_claim"),
+      ("records", `"tax_percent": 20,`, "scheme.periods[0].tax_percent"),
+      ("records", `, "amount": 80`, "gifts[0].amount"),
+      ("records", `"signed": "2026-11-30",`, "declarations[0].signed"),
+      ("records", `, "covers_from": "2022-04-06"`, "declarations[0].covers_from"),
+      ("records", `, "applies_from": "2025-09-10"`, "cancellations[0].applies_from"),
+    )
+    if file == "claims" { edit_claims(text, "") } else { edit_records(text, "") }
+    expect_refused("in the {file} file, \"{field}\": is needed")
+  })
+}
+
 test "each fault in the records is named" with scenarios {
   with_example(() => {
     (from, to, message) = each(
@@ -211,6 +243,15 @@ test "a claim that only repays, or only adds, is recorded once" with scenarios {
     expect saved_claims() == past + [previewed]
     expect run_command(record).stdout.starts_with("Nothing to claim or repay on 2027-01-09.\n")
     expect saved_claims() == past + [previewed]
+  })
+}
+
+test "with nothing to claim, recording leaves the claims file exactly as it was" with scenarios {
+  with_example(() => {
+    write_file("claims", "[ ]")
+    expect run_command("records claims --on 2020-01-01 --record")
+      == CommandResult { stdout: "Nothing to claim or repay on 2020-01-01.\n" }
+    expect read_file("claims") == "[ ]"
   })
 }
 
