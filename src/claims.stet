@@ -144,9 +144,6 @@ pub proof fn holdings_fit(past: [Claim], gifts: [Gift]) {
     earlier = past[..past.size - 1]
     holdings_fit(earlier, gifts)
     nothing_counts_twice(last.additions, gifts)
-    prove every gift in gifts {
-      held(past, gift.id) <= held(earlier, gift.id) + total_for(last.additions, gift.id)
-    }
 
     prove gifts.sum(gift => held(past, gift.id))
       <= gifts.sum(gift => held(earlier, gift.id))
@@ -193,8 +190,6 @@ fn Balances.new(past: [Claim], known: Set<Text>, today: Date) -> Balances {
       claimed.of(gift).units + repaid.of(gift).units <= total_of_lines(past[..at])
     }
 
-    prove total_of_lines(past[..at]) + total(made.additions) + total(made.repayments)
-      <= total_of_lines(past)
     if made.number != at + 1 { fail Problem.misnumbered(at + 1, made.number) }
     if made.date > today { fail Problem.later_claim(made.number) }
     claimed.add(made.additions, known)

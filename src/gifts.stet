@@ -253,8 +253,6 @@ pub proof fn nothing_counts_twice(entries: [Entry], gifts: [Gift]) {
     others = entries.filter(entry => entry.gift != last.id)
     nothing_counts_twice(others, rest)
     prove total(entries) == total(others) + total_for(entries, last.id)
-    prove every gift in rest { total_for(others, gift.id) == total_for(entries, gift.id) }
-    prove total_among(others, rest) == total_among(entries, rest)
   }
 }
 
@@ -267,10 +265,6 @@ pub proof fn top_ups_fit(findings: [Finding], records: Records, today: Date) {
 
   permutation_sum(findings.map(finding => finding.gift), records.gifts, gift => gift.amount.units)
   prove every finding in findings { finding.top_up.units <= 9999 * finding.gift.amount.units }
-  prove findings.sum(finding => finding.gift.amount.units)
-    == findings.map(finding => finding.gift).sum(gift => gift.amount.units)
-  prove findings.sum(finding => finding.top_up.units)
-    <= 9999 * findings.sum(finding => finding.gift.amount.units)
 }
 
 // The declaration comes last, so that a gift is only called undeclared if one would save it.
