@@ -3,9 +3,7 @@
 import json { Json }
 import time { Date }
 import ./entries { Entry, Totals, are_known, total, total_for }
-import ./gifts {
-  Finding, Gift, are_distinct, has_distinct_ids, ids_of, name_only, nothing_counts_twice,
-}
+import ./gifts { Finding, Gift, has_distinct_ids, ids_of, name_only }
 import ./money { Amount, safe_total }
 import ./problems { Problem }
 
@@ -134,21 +132,6 @@ pub proof fn nothing_is_done_twice(first: Claim, second: Claim, finding: Finding
   require first.date <= second.date
   claim total_for(second.additions, finding.gift.id) == 0
   claim total_for(second.repayments, finding.gift.id) == 0
-}
-
-pub proof fn holdings_fit(past: [Claim], gifts: [Gift]) {
-  require are_distinct(gifts)
-  claim gifts.sum(gift => held(past, gift.id)) <= total_of_lines(past)
-
-  if past.last() is some(last) {
-    earlier = past[..past.size - 1]
-    holdings_fit(earlier, gifts)
-    nothing_counts_twice(last.additions, gifts)
-
-    prove gifts.sum(gift => held(past, gift.id))
-      <= gifts.sum(gift => held(earlier, gift.id))
-        + gifts.sum(gift => total_for(last.additions, gift.id))
-  }
 }
 
 fn repayment_note(finding: Finding) -> Text {

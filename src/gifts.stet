@@ -1,6 +1,7 @@
 // Tests every gift afresh against the charity's records. Nothing here depends on past claims.
 import json { Json }
 import time { Date }
+import ./bounds { nothing_counts_twice, total_among }
 import ./declarations { Cancellation, Cover, Declaration, Register, is_covered }
 import ./entries { Entry, Totals, total, total_for }
 import ./money { Amount, safe_total }
@@ -238,33 +239,6 @@ pub proof fn yearly_limit_is_kept(
   if findings.size > 0 {
     yearly_limit_is_kept(findings[..findings.size - 1], records, today, donor, year, limit)
   }
-}
-
-pub spec fn total_among(entries: [Entry], gifts: [Gift]) -> Int {
-  gifts.sum(gift => total_for(entries, gift.id))
-}
-
-pub proof fn nothing_counts_twice(entries: [Entry], gifts: [Gift]) {
-  require are_distinct(gifts)
-  claim total_among(entries, gifts) <= total(entries)
-
-  if gifts.last() is some(last) {
-    rest = gifts[..gifts.size - 1]
-    others = entries.filter(entry => entry.gift != last.id)
-    nothing_counts_twice(others, rest)
-    prove total(entries) == total(others) + total_for(entries, last.id)
-  }
-}
-
-// At the highest rate, 99.99%, a gift earns 9,999 times itself.
-pub proof fn top_ups_fit(findings: [Finding], records: Records, today: Date) {
-  require is_permutation(findings.map(finding => finding.gift), records.gifts)
-  require every at, finding in findings { is_right(finding, findings[..at], records, today) }
-  claim findings.sum(finding => finding.top_up.units)
-    <= 9999 * records.gifts.sum(gift => gift.amount.units)
-
-  permutation_sum(findings.map(finding => finding.gift), records.gifts, gift => gift.amount.units)
-  prove every finding in findings { finding.top_up.units <= 9999 * finding.gift.amount.units }
 }
 
 // The declaration comes last, so that a gift is only called undeclared if one would save it.

@@ -1,14 +1,11 @@
 // The library's entry point. `prepare` only computes: it reads no clock and saves nothing.
 import json { Json }
 import time { Date }
-import ./claims {
-  Claim, are_real, corrects, held, is_sound_history, next_claim, holdings_fit, total_of_lines,
-}
+import ./bounds { holdings_fit, top_ups_fit }
+import ./claims { Claim, are_real, corrects, held, is_sound_history, next_claim, total_of_lines }
 import ./declarations { is_covered }
 import ./entries { Entry, Totals, total_for }
-import ./gifts {
-  Finding, Gift, Records, Verdict, ids_of, is_oldest_first, is_right, retest, top_ups_fit,
-}
+import ./gifts { Finding, Gift, Records, Verdict, ids_of, is_oldest_first, is_right, retest }
 import ./money { Amount, safe_total }
 import ./problems { Problem }
 import ./scheme { is_in_time }
