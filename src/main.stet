@@ -72,6 +72,11 @@ fn output(review: Review, options: Options) -> Text {
 }
 
 fn main() -> u8 {
+  claim never uses files except [run]
+  claim before run(used) {
+    last cli.read<Options> returned given and identical(given, used)
+  }
+
   options = cli.read<Options>("topup") catch e { return cli.report(e) }
   review = run(options) catch e {
     return match e {
