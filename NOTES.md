@@ -36,6 +36,10 @@
 - A gift can be claimed on the day of its deadline. After that its top-up is kept if it still
   qualifies, and repaid if it doesn't.
 - A past claim that took too much or too little for a gift is corrected by the difference.
+- A gift that fails in several ways is given the first of these reasons: dated in the future,
+  refunded, over the gift's limit, over the yearly limit, and last its declaration.
+- A gift that lacks a declaration is listed as if it alone were declared. So a donor's listed gifts
+  may not all fit in the yearly limit together. A deadline after the year 9999 gets no warning.
 - A gift that's refunded in full or over a benefit limit isn't listed as about to become too old,
   since no declaration would save it.
 - An empty claim isn't recorded, and uses no number.

@@ -82,24 +82,45 @@ pub fn make_claim(records: Records, edit past: List<Claim>, today: Date) {
 
 ## What's proved, and what's tested
 
-**Proved,** for every review that `prepare` returns:
+**Proved,** for every call of `prepare`:
+- It never panics or runs forever.
+- It refuses input that has any of the faults listed at the end of NOTES.md.
+- It accepts all other input, as long as the gifts, the benefits and the lines of past claims each
+  total at most nine trillion.
+
+**Proved,** for every review that it returns:
 - A gift is claimed only if a signed, uncanceled declaration covers its date, its benefits are
-  within its band and the donor's yearly limit, and its deadline hasn't passed.
+  within its band and the donor's yearly limit, and its deadline hasn't passed. Gifts use up the
+  yearly limit in order of date and then of id.
+- Each gift has the verdict that the records imply, including the reason why it doesn't qualify.
 - Its top-up is at the rate in force when it was given, on the part that wasn't refunded.
 - For each gift, the claim repays exactly what's held beyond what it earns, and adds exactly what's
   missing unless it's too old. So it never repays more than is held, and the following claim has
   nothing for a gift whose verdict, amounts and deadline haven't changed.
-- The totals added and repaid are the sums of the lines.
-- A qualifying gift is listed as about to become too old just when past claims left some of its
-  top-up unclaimed and its deadline is within the warning period. So is a gift whose verdict is that
-  its declaration is missing or canceled.
+- The claim has the next number, its totals are the sums of its lines, and it counts as empty just
+  when it adds nothing and repays nothing.
+- A gift is listed as about to become too old just when its deadline is within the warning period,
+  and either it qualifies and past claims left some of its top-up unclaimed, or it would earn a
+  top-up and lacks only a valid declaration.
 
-It's also proved that the command changes no file without `--record`.
+**Proved** of the command: it changes no file without `--record`, and `prepare` gets the date and
+the warning period from its options, with or without `--record`.
 
-**Only tested:** that sound input is accepted and faulty input refused; which reason is given for a
-gift that doesn't qualify; the order of gifts given on one day; reading the files, and the printed
-report; and that `--record` saves the printed claim, whole or not at all, through crashes and
-simultaneous runs. Generated histories are compared with a separate model, and test/large.py makes
-three claims on 200,000 gifts.
+The proofs of `prepare` start from the values that it's given and end at the review. They can't
+tell whether the records are true, or whether the latest claim is missing from the past claims.
 
-**Checked as it runs:** an amount too large to work with is refused, and never wraps.
+**Only tested:**
+- Which fault a refusal names, the notes on a claim's lines, the order of the lines and the
+  warnings, and that a gift has at most one line and one warning.
+- Reading the options and the files, including the refusal of a misspelled or missing field.
+- The printed report and JSON, and the exit codes.
+- That `--record` saves the printed claim, whole or not at all, through crashes and simultaneous
+  runs.
+
+Generated histories are compared with a separate model. They vary the scheme and the warning period,
+and include claims that were made by hand or never sent. test/large.py makes three claims on 200,000
+gifts.
+
+**Checked as it runs:** each value's own limits, such as that an amount isn't negative and that
+periods are in order. Beyond nine trillion, an amount too large to work with is refused, and never
+wraps.
