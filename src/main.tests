@@ -168,6 +168,25 @@ test "a field that's needed can't be left out" with scenarios {
   })
 }
 
+// Either would match the gifts that have no donor, such as those from a collecting tin.
+test "a declaration or a cancellation that names nobody is refused" with scenarios {
+  with_example(() => {
+    blank = each(`""`, `" "`, `"\u00a0\t"`)
+    (list, donor, field) =
+      each(("declarations", "Ann", "signed"), ("cancellations", "Dev", "received"))
+    with_tin = example_records.replace(`"Bryn"`, blank)
+    write_file("records", with_tin.replace("\"{donor}\", \"{field}\"", "{blank}, \"{field}\""))
+    expect_refused("in the records file, \"{list}[0].donor\": can't be blank")
+  })
+}
+
+test "a gift that has no donor is accepted, and isn't claimed" with scenarios {
+  with_example(() => {
+    edit_records(`"G6", "donor": "Ann"`, `"G6", "donor": ""`)
+    expect run_command(preview).stdout.contains("Added 20.00, repaid 65.00: 45.00 to pay.\n")
+  })
+}
+
 test "each fault in the records is named" with scenarios {
   with_example(() => {
     (from, to, message) = each(
