@@ -28,6 +28,7 @@ pub Review is Json
 
 spec fn may_be_claimed(gift: Gift, records: Records, today: Date) -> Bool {
   gift.date <= today
+    and not gift.donor.is_blank()
     and is_in_time(records.scheme, gift.date, today)
     and is_covered(records.declarations, records.cancellations, gift.donor, gift.date, today)
     and total_for(records.refunds, gift.id) < gift.amount.units
