@@ -43,7 +43,8 @@
 - A gift that's refunded in full or over a benefit limit isn't listed as about to become too old,
   since no declaration would save it.
 - An empty claim isn't recorded, and uses no number.
-- Donors and gift ids are matched exactly, including case.
+- Donors and gift ids are matched exactly, including case. A declaration or a cancellation whose
+  donor is blank is refused.
 - Nothing is prepared if two gifts share an id; a gift is older than the first period or is refunded
   beyond its amount; a refund, benefit or past claim names an unknown gift; a cancellation names
   someone with no gift or declaration; or past claims aren't numbered 1, 2, 3 and so on, repay more

@@ -53,7 +53,7 @@ decimal places. A field marked ? may be left out, and an unknown field is refuse
 | `scheme` | `year_ends`, `years_to_claim`, `periods` | A gift can be claimed until that many years after its tax year ends. |
 | a period | `from`, `tax_percent`, `benefit_bands`, `yearly_benefit_limit`? | The terms for gifts from that date on, in order of date. At 20% tax, a gift of 80 earns 20. The yearly limit is for each donor. |
 | a band | `above`, `base`?, `percent`? | A gift of more than `above` may bring benefits of `base` plus `percent` of the excess. Bands are in rising order, and the highest that a gift reaches applies. |
-| `gifts` | `id`, `donor`, `date`, `amount` | |
+| `gifts` | `id`, `donor`, `date`, `amount` | A gift whose `donor` is blank is never claimed. |
 | `declarations`? | `donor`, `signed`, `covers_from`, `covers_to`? | Both ends are included. To backdate one, put `covers_from` before `signed`. |
 | `cancellations`? | `donor`, `received`, `applies_from` | Ends the donor's earlier declarations, for gifts from that date on. |
 | `refunds`?, `benefits`? | `gift`, `amount`, `note`? | A gift may have several of each. |
@@ -121,6 +121,6 @@ Generated histories are compared with a separate model. They vary the scheme and
 and include claims that were made by hand or never sent. test/large.py makes three claims on 200,000
 gifts.
 
-**Checked as it runs:** each value's own limits, such as that an amount isn't negative and that
-periods are in order. Beyond nine trillion, an amount too large to work with is refused, and never
-wraps.
+**Checked as it runs:** each value's own limits, such as that an amount isn't negative, that
+periods are in order, and that a declaration or a cancellation has a name. Beyond nine trillion, an
+amount too large to work with is refused, and never wraps.

@@ -2,14 +2,17 @@
 import json { Json }
 import time { Date }
 
+// Who signed a form. A blank name would match every gift that has no donor.
+pub type Signer = Text where not it.is_blank(), "can't be blank"
+
 // A donor's signed statement that they pay tax. It's backdated if `covers_from` is before `signed`.
 // Both ends are included, and with no `covers_to` it runs until it's canceled.
-pub data Declaration { donor: Text, signed: Date, covers_from: Date, covers_to: Date? }
+pub data Declaration { donor: Signer, signed: Date, covers_from: Date, covers_to: Date? }
   where @covers_from <= (@covers_to else @covers_from), "covers_to can't be before covers_from"
 
 // A donor's notice that gifts from `applies_from` onward aren't to be claimed. It ends all that
 // they had signed by the day it was received, so that an older form can't keep their gifts covered.
-pub data Cancellation { donor: Text, received: Date, applies_from: Date }
+pub data Cancellation { donor: Signer, received: Date, applies_from: Date }
 
 pub Declaration is Json
 pub Cancellation is Json
@@ -33,6 +36,15 @@ pub spec fn is_covered(
         notice.donor != donor or notice.received < form.signed or date < notice.applies_from
       }
   }
+}
+
+pub spec fn is_anonymous(donor: Text) -> Bool {
+  opaque
+  donor.is_blank()
+}
+
+pub proof fn no_form_is_anonymous(declarations: [Declaration]) {
+  claim every form in declarations { not is_anonymous(form.donor) }
 }
 
 // Everyone's declarations and cancellations, by donor.

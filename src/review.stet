@@ -3,7 +3,7 @@ import json { Json }
 import time { Date }
 import ./bounds { holdings_fit, top_ups_fit }
 import ./claims { Claim, are_real, corrects, held, is_sound_history, next_claim, total_of_lines }
-import ./declarations { is_covered }
+import ./declarations { is_anonymous, is_covered, no_form_is_anonymous }
 import ./entries { Entry, Totals, total_for }
 import ./gifts { Finding, Gift, Records, Verdict, ids_of, is_oldest_first, is_right, retest }
 import ./money { Amount, safe_total }
@@ -28,7 +28,7 @@ pub Review is Json
 
 spec fn may_be_claimed(gift: Gift, records: Records, today: Date) -> Bool {
   gift.date <= today
-    and not gift.donor.is_blank()
+    and not is_anonymous(gift.donor)
     and is_in_time(records.scheme, gift.date, today)
     and is_covered(records.declarations, records.cancellations, gift.donor, gift.date, today)
     and total_for(records.refunds, gift.id) < gift.amount.units
@@ -150,6 +150,7 @@ pub fn prepare(
 
   findings = retest(records, today)
   next = next_claim(findings, past, today)
+  proof no_form_is_anonymous(records.declarations)
   prove every finding in findings {
     if finding.verdict is :qualifies and not finding.is_too_old(today) {
       records.gifts.has(finding.gift) and may_be_claimed(finding.gift, records, today)
