@@ -83,3 +83,16 @@ test "a history that can't be complete is refused" {
   station.past[0].additions.push(entry("gone", 1))
   expect station.file("2022-01-01") fails Problem.unknown_gift("gone")
 }
+
+test "a gift that was claimed twice isn't put down to a small refund" {
+  var station = Charity { ..charity(), past: [claimed(1, 25), claimed(2, 25)] }
+  station.records.refunds.push(entry("a", 0.04))
+  expect station.file("2022-01-01") == "a -25.01 too much was claimed"
+}
+
+// A gift that was entered by mistake and claimed can't be taken out of the records.
+test "a gift that's corrected to nothing isn't called refunded" {
+  var station = Charity { ..charity(), past: [claimed(1, 25)] }
+  station.records.gifts[0].amount = 0
+  expect station.file("2022-01-01") == "a -25.00 nothing was given"
+}
