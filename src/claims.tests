@@ -1,5 +1,7 @@
 import ./gifts { Records, retest }
+import ./money { Money }
 import ./samples { cancellation, day, declaration, entry, gift, records_of }
+import ./scheme { TaxRate }
 
 type Charity { records: Records, past: List<Claim> = [] }
 
@@ -95,4 +97,25 @@ test "a gift that's corrected to nothing isn't called refunded" {
   var station = Charity { ..charity(), past: [claimed(1, 25)] }
   station.records.gifts[0].amount = 0
   expect station.file("2022-01-01") == "a -25.00 nothing was given"
+}
+
+type Pennies = Int where 0 <= it <= 40
+
+test "refunds are named just when they took the whole gift, or nothing is owed without them" (
+  kept: Pennies,
+  refunded: Pennies,
+  received: Pennies,
+  rate: TaxRate,
+) {
+  var unrefunded = Charity { ..charity(), past: [claimed(1, Money.units(received))] }
+  unrefunded.records.gifts[0].amount = Money.units(kept + refunded)
+  unrefunded.records.scheme.periods[1].tax_percent = rate
+  var station = copy unrefunded
+  station.records.refunds.push(entry("a", Money.units(refunded)))
+
+  lines = station.file("2022-01-01")
+  is_owed = lines.starts_with("a -")
+  is_owed_anyway = unrefunded.file("2022-01-01").starts_with("a -")
+  took_all = refunded > 0 and kept == 0
+  expect lines.contains("refunded") == (is_owed and (took_all or not is_owed_anyway))
 }
