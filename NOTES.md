@@ -36,8 +36,9 @@
 - A gift can be claimed on the day of its deadline. After that its top-up is kept if it still
   qualifies, and repaid if it doesn't.
 - A past claim that took too much or too little for a gift is corrected by the difference.
-- A gift that fails in several ways is given the first of these reasons: dated in the future,
-  refunded, over the gift's limit, over the yearly limit, and last its declaration.
+- A gift that fails in several ways is given the first of these reasons: dated in the future, an
+  amount of 0, refunded, over the gift's limit, over the yearly limit, and last its declaration.
+- A repayment's note says "partly refunded" only if nothing would be owed without the refunds.
 - A gift that lacks a declaration is listed as if it alone were declared. So a donor's listed gifts
   may not all fit in the yearly limit together. A deadline after the year 9999 gets no warning.
 - A gift that's refunded in full or over a benefit limit isn't listed as about to become too old,
@@ -49,4 +50,4 @@
   beyond its amount; a refund, benefit or past claim names an unknown gift; a cancellation names
   someone with no gift or declaration; or past claims aren't numbered 1, 2, 3 and so on, repay more
   than they claimed for a gift, or are dated after the new claim. So a gift that was ever claimed has
-  to stay in the records.
+  to stay in the records. If it was entered by mistake, set its amount to 0.

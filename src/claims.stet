@@ -103,7 +103,7 @@ pub fn next_claim(findings: [Finding], past: [Claim], today: Date) -> Claim {
       next.repayments.push(Entry {
         gift: id,
         amount: balance - earned,
-        note: repayment_note(finding),
+        note: repayment_note(finding, balance),
       })
     } else if earned > balance and not finding.is_too_old(today) {
       next.additions.push(Entry {
@@ -134,9 +134,10 @@ pub proof fn nothing_is_done_twice(first: Claim, second: Claim, finding: Finding
   claim total_for(second.repayments, finding.gift.id) == 0
 }
 
-fn repayment_note(finding: Finding) -> Text {
+// Refunds can't explain a balance that's more than the whole gift would have earned.
+fn repayment_note(finding: Finding, balance: Amount) -> Text {
   if finding.verdict is not :qualifies { return finding.verdict.words }
-  if finding.kept < finding.gift.amount { "partly refunded" } else { "too much was claimed" }
+  if balance <= finding.full_top_up { "partly refunded" } else { "too much was claimed" }
 }
 
 fn addition_note(balance: Amount, repaid: Amount) -> Text {

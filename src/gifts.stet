@@ -59,6 +59,7 @@ pub spec fn Records.have_safe_totals(self) -> Bool {
 
 pub table Verdict   | words: Str {
   not_yet_given     | "dated in the future"
+  nothing_given     | "nothing was given"
   refunded          | "refunded"
   over_gift_limit   | "benefits over the limit for the gift"
   over_yearly_limit | "benefits over the yearly limit"
@@ -71,7 +72,8 @@ pub data Finding {
   gift: Gift,
   kept: Amount,  // the gift, less its refunds
   benefits: Amount,
-  top_up: Amount,  // what `kept` earns if the gift qualifies
+  top_up: Amount,       // what `kept` earns if the gift qualifies
+  full_top_up: Amount,  // what the gift would earn with no refunds
   verdict: Verdict,
   deadline: Date?,  // none if it's after the year 9999
 }
@@ -99,7 +101,7 @@ pub spec fn benefits_had(findings: [Finding], scheme: Scheme, donor: Text, year:
 
 // Whether a finding says what the records imply, given the findings for the gifts before it.
 pub spec fn is_right(finding: Finding, earlier: [Finding], records: Records, today: Date) -> Bool {
-  Finding { gift, kept, benefits, top_up, deadline, .. } = finding
+  Finding { gift, kept, benefits, top_up, full_top_up, deadline, .. } = finding
   scheme = records.scheme
   had = benefits_had(earlier, scheme, gift.donor, scheme.tax_year(gift.date))
   kept.units == gift.amount.units - total_for(records.refunds, gift.id)
@@ -109,6 +111,7 @@ pub spec fn is_right(finding: Finding, earlier: [Finding], records: Records, tod
     and any period in scheme.periods {
       is_in_force(scheme, period, gift.date)
         and is_top_up(top_up, kept.units, period.tax_percent)
+        and is_top_up(full_top_up, gift.amount.units, period.tax_percent)
         and has_right_verdict(finding, period, had, records, today)
     }
 }
@@ -135,7 +138,8 @@ spec fn has_right_verdict(
   is_declared = is_covered(declarations, cancellations, gift.donor, gift.date, today)
   match finding.verdict {
     :not_yet_given => not is_given
-    :refunded => is_given and kept == 0
+    :nothing_given => is_given and gift.amount == 0
+    :refunded => is_given and gift.amount > 0 and kept == 0
     :over_gift_limit => is_given and kept > 0 and not fits_band
     :over_yearly_limit => is_given and kept > 0 and fits_band and not fits_year
     :undeclared => is_eligible and not was_signed and not is_declared
@@ -198,11 +202,13 @@ pub fn retest(records: Records, today: Date) -> List<Finding> {
     period = records.scheme.period_on(gift.date) else fail Problem.no_rate(gift.id)
     kept = Amount.of(gift.amount - refunds.of(gift.id)) else fail Problem.over_refunded(gift.id)
     top_up = period.top_up(kept) else fail Problem.too_large(gift.id)
+    full_top_up = period.top_up(gift.amount) else fail Problem.too_large(gift.id)
     benefits = benefit_totals.of(gift.id)
     year = records.scheme.tax_year(gift.date)
     so_far = yearly.of(gift.donor, year)
     verdict = verdict_for(
       is_given: gift.date <= today,
+      has_amount: gift.amount > 0,
       is_kept: kept > 0,
       fits_band: period.allows_benefits(kept, benefits),
       fits_year: period.has_room(so_far, benefits),
@@ -214,7 +220,7 @@ pub fn retest(records: Records, today: Date) -> List<Finding> {
     }
 
     deadline = records.scheme.deadline(gift.date)
-    findings.push(Finding { gift, kept, benefits, top_up, verdict, deadline })
+    findings.push(Finding { gift, kept, benefits, top_up, full_top_up, verdict, deadline })
   }
 
   findings
@@ -244,18 +250,20 @@ pub proof fn yearly_limit_is_kept(
 // The declaration comes last, so that a gift is only called undeclared if one would save it.
 table verdict_for(
   is_given: Bool,
+  has_amount: Bool,
   is_kept: Bool,
   fits_band: Bool,
   fits_year: Bool,
   cover: Cover,
 ) -> Verdict {
-  false | _     | _     | _     | _           => :not_yet_given
-  _     | false | _     | _     | _           => :refunded
-  _     | _     | false | _     | _           => :over_gift_limit
-  _     | _     | _     | false | _           => :over_yearly_limit
-  _     | _     | _     | _     | :undeclared => :undeclared
-  _     | _     | _     | _     | :canceled   => :canceled
-  _     | _     | _     | _     | :covered    => :qualifies
+  false | _     | _     | _     | _     | _           => :not_yet_given
+  _     | false | _     | _     | _     | _           => :nothing_given
+  _     | _     | false | _     | _     | _           => :refunded
+  _     | _     | _     | false | _     | _           => :over_gift_limit
+  _     | _     | _     | _     | false | _           => :over_yearly_limit
+  _     | _     | _     | _     | _     | :undeclared => :undeclared
+  _     | _     | _     | _     | _     | :canceled   => :canceled
+  _     | _     | _     | _     | _     | :covered    => :qualifies
 }
 
 // The benefits of the gifts that have qualified so far, by donor and tax year.

@@ -13,6 +13,7 @@ fn review_of_every_verdict() -> Review {
     gift("returned", "2020-06-04", 60),
     gift("dinner", "2020-06-05", 80),
     gift("cruise", "2020-06-06", 20_000),
+    gift("mistake", "2020-06-07", 0),
     gift("pledge", "2025-06-01", 12),
   ])
   records.declarations.push(declaration("cat", "2020-01-01", "2020-01-01"))
@@ -34,6 +35,7 @@ test "the explanation shows earnings only for gifts that qualify" {
     returned  ann    2020-06-04     60.00   0.00  refunded
     dinner    ann    2020-06-05     80.00   0.00  benefits over the limit for the gift
     cruise    ann    2020-06-06  20000.00   0.00  benefits over the yearly limit
+    mistake   ann    2020-06-07      0.00   0.00  nothing was given
     pledge    ann    2025-06-01     12.00   0.00  dated in the future
 
     """

@@ -178,7 +178,7 @@ fn warning_for(finding: Finding, addition: Amount, today: Date, days: Int) -> Ex
   at_stake: Amount = match finding.verdict {
     :qualifies => addition
     :undeclared | :canceled => finding.top_up
-    :not_yet_given | :refunded | :over_gift_limit | :over_yearly_limit => 0
+    :not_yet_given | :nothing_given | :refunded | :over_gift_limit | :over_yearly_limit => 0
   }
 
   if at_stake == 0 { return none }
