@@ -1,5 +1,6 @@
 #!/bin/sh
-# Adds the library to a new project, as its users would, and prepares a claim there.
+# Adds the library to a new project, as its users would, and prepares a claim there. The
+# caller builds each kind of input and reads each kind of answer, so none can be left private.
 set -eu
 project=$(cd "$(dirname "$0")/.." && pwd)
 
@@ -7,17 +8,50 @@ stet new caller tool empty
 cd caller
 stet add "$project" station/topup
 cat > src/main.stet <<'END'
-import json
 import time { Date }
-import station/topup { Records, prepare }
+import station/topup {
+  Amount, Band, Cancellation, Claim, Declaration, Entry, Expiring, Finding, Gift, Period, Problem,
+  Records, Review, Scheme, Verdict, YearEnd, prepare,
+}
 
-const text = `{"scheme": {"year_ends": {"month": 4, "day": 5}, "years_to_claim": 4, "periods": []}, "gifts": []}`
+fn day(text: Str) -> Date { Date.parse(text) else panic("the date is valid") }
+
+fn entry(amount: Amount) -> Entry { Entry { gift: "a", amount } }
 
 fn main() {
-  today = Date.parse("2027-01-09") else panic("the date is valid")
-  review = prepare(json.decode<Records>(text), [], today)
-  Console.print("add {review.added}, repay {review.repaid}")
+  start = day("2020-01-01")
+  today = day("2027-01-01")
+  period = Period {
+    from: start,
+    tax_percent: 20,
+    benefit_bands: [Band { above: 0, percent: 25 }],
+    yearly_benefit_limit: 2500,
+  }
+
+  records = Records {
+    scheme: Scheme { year_ends: YearEnd { month: 4, day: 5 }, years_to_claim: 4, periods: [period] },
+    gifts: [Gift { id: "a", donor: "Ann", date: day("2022-06-01"), amount: 100 }],
+    declarations: [Declaration { donor: "Ann", signed: start, covers_from: start, covers_to: none }],
+    cancellations: [Cancellation { donor: "Ann", received: today, applies_from: today }],
+    refunds: [entry(20)],
+    benefits: [entry(10)],
+  }
+
+  past: List<Claim> = [Claim { number: 1, date: day("2023-01-01"), additions: [entry(5)] }]
+  review: Review = prepare(records, past, today, warning_days: 100)
+  finding: Finding = review.findings[0]
+  warning: Expiring = review.expiring[0]
+  verdict: Verdict = finding.verdict
+  Console.print("{verdict.words}, earns {finding.earned()}, add {review.added} by {warning.deadline}")
+  Console.print("settled: {prepare(records, past + [review.next_claim], today).next_claim.is_empty()}")
+  _ = prepare(records, past, start) catch Problem(problem) {
+    Console.print("{problem is :later_claim(1)}: {problem}")
+  }
 }
 END
 stet run src/main.stet > printed
-echo "add 0.00, repay 0.00" | diff - printed
+diff - printed <<'END'
+qualifies, earns 20.00, add 15.00 by 2027-04-05
+settled: true
+true: the new claim can't be dated before claim 1
+END
