@@ -63,14 +63,13 @@ and the `amount` of the top-up.
 
 ## The library
 
-The entry point is `prepare` in src/review.stet. It uses no files and no clock, and fails with a
-`Problem` if its input contradicts itself. From a module in src/:
+The entry point is `prepare` in topup.stet. It uses no files and no clock, and fails with a
+`Problem` if its input contradicts itself. In your own project, run `stet add DIR station/topup`,
+where DIR is this folder, and then:
 
 ```stet
 import time { Date }
-import ./claims { Claim }
-import ./gifts { Records }
-import ./review { prepare }
+import station/topup { Claim, Records, prepare }
 
 pub fn make_claim(records: Records, edit past: List<Claim>, today: Date) {
   review = prepare(records, past, today, warning_days: 60)
@@ -119,7 +118,7 @@ tell whether the records are true, or whether the latest claim is missing from t
 
 Generated histories are compared with a separate model. They vary the scheme and the warning period,
 and include claims that were made by hand or never sent. test/large.py makes three claims on 200,000
-gifts.
+gifts, and test/caller.sh uses the library from another project.
 
 **Checked as it runs:** each value's own limits, such as that an amount isn't negative, that
 periods are in order, and that a declaration or a cancellation has a name. Beyond nine trillion, an

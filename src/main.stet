@@ -3,11 +3,8 @@ import cli
 import io
 import json
 import time { Date }
-import ./claims { Claim }
-import ./gifts { Records }
-import ./problems { Problem }
+import /topup { Claim, Problem, Records, Review, default_warning_days, prepare }
 import ./report
-import ./review { Review, default_warning_days, prepare }
 
 // Prepares a charity's next claim for tax top-ups, with its additions and repayments.
 data Options {

@@ -1,12 +1,12 @@
 // Plays generated histories against a slow model, which calls none of the library's code. The model
 // counts in pennies and compares dates as text.
+import /topup { Review, prepare }
 import ./claims { Claim }
 import ./declarations { Declaration }
 import ./entries { Entry }
 import ./gifts { Gift, Records }
 import ./money { Amount, Money }
 import ./problems { Problem }
-import ./review { Review, prepare }
 import ./samples { cancellation, day, declaration, entry, gift, sample_scheme }
 import ./scheme { Band, Period, Scheme, Share, TaxRate, YearEnd }
 

@@ -1,8 +1,6 @@
 // Lays out a Review for the treasurer to read.
 import unicode { Align }
-import ./entries { Entry }
-import ./gifts { Finding, Gift }
-import ./review { Review }
+import /topup { Entry, Gift, Review }
 
 pub fn summary(review: Review) -> Text {
   next = review.next_claim

@@ -1,6 +1,4 @@
-import ./claims { Claim }
-import ./gifts { Records }
-import ./review { prepare }
+import /topup { Claim, Records, prepare }
 import ./samples { cancellation, day, declaration, entry, gift, records_of }
 
 // One gift for each verdict. Those from June 2020 can be claimed until April 5, 2025.

@@ -1,5 +1,5 @@
-import ./money { Money }
-import ./samples { cancellation, day, declaration, entry, gift, records_of }
+import ./src/money { Money }
+import ./src/samples { cancellation, day, declaration, entry, gift, records_of }
 
 fn warnings(records: Records, past: [Claim], today: Str, days: Size = 90) -> List<Text> {
   prepare(records, past, day(today), days).expiring.map(

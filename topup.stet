@@ -1,14 +1,39 @@
 // The library's entry point. `prepare` only computes: it reads no clock and saves nothing.
+pub module
+
 import json { Json }
 import time { Date }
-import ./bounds { holdings_fit, top_ups_fit }
-import ./claims { Claim, are_real, corrects, held, is_sound_history, next_claim, total_of_lines }
-import ./declarations { is_anonymous, is_covered, no_form_is_anonymous }
-import ./entries { Entry, Totals, total_for }
-import ./gifts { Finding, Gift, Records, Verdict, ids_of, is_oldest_first, is_right, retest }
-import ./money { Amount, safe_total }
-import ./problems { Problem }
-import ./scheme { is_in_time }
+import ./src/bounds { holdings_fit, top_ups_fit }
+import ./src/claims { are_real, corrects, held, is_sound_history, next_claim, total_of_lines }
+import ./src/declarations { is_anonymous, is_covered, no_form_is_anonymous }
+import ./src/entries { Totals, total_for }
+import ./src/gifts { ids_of, is_oldest_first, is_right, retest }
+import ./src/money { safe_total }
+import ./src/problems
+import ./src/scheme { is_in_time }
+
+// The types that a caller builds or reads.
+pub type Money = money.Money
+pub type Amount = money.Amount
+pub type Scheme = scheme.Scheme
+pub type YearEnd = scheme.YearEnd
+pub type Periods = scheme.Periods
+pub type Period = scheme.Period
+pub type Bands = scheme.Bands
+pub type Band = scheme.Band
+pub type Percent = scheme.Percent
+pub type TaxRate = scheme.TaxRate
+pub type Share = scheme.Share
+pub type Records = gifts.Records
+pub type Gift = gifts.Gift
+pub type Finding = gifts.Finding
+pub type Verdict = gifts.Verdict
+pub type Declaration = declarations.Declaration
+pub type Cancellation = declarations.Cancellation
+pub type Signer = declarations.Signer
+pub type Entry = entries.Entry
+pub type Claim = claims.Claim
+pub type Problem = problems.Problem
 
 pub const default_warning_days = 90
 
@@ -71,7 +96,7 @@ pub fn prepare(
   past: [Claim],
   today: Date,
   warning_days: Size = default_warning_days,
-) -> Review {
+) -> Review fails Problem {
   claim never panics
   claim terminates
 
