@@ -10,6 +10,21 @@
   gift's benefits, a limit on each donor's benefits in a tax year, and a deadline in whole tax years.
 - **Can a cancellation reach back?** Here it can, since it says from which date it applies. Whether a
   donor may do that is left to whoever keeps the records.
+- **Should a gift that's already claimed keep its share of the yearly limit?** Here the oldest gift
+  gets it, so a late declaration can cost money. The report can ask for a declaration that brings
+  250 and forces a repayment of 12,500 on a later gift, with no warning. After the deadline, it
+  forces the repayment and brings nothing. The alternative is to serve claimed gifts first.
+- **Should a past claim that was made too late be repaid?** Here its top-up is kept if the gift
+  qualifies, and nothing is said. That also happens if a claimed gift's date is corrected to an
+  earlier year. The alternative is to repay it, or to list it.
+- **Should the report's Amount be the gift less its refunds?** Here it's the whole gift, so 100 with
+  60 refunded is shown as 100.00 with a top-up of 10.00. Someone who copies that Amount to a tax form
+  would claim too much.
+- **Should the records say how many claims have been made?** Here they don't, so with an old copy
+  of the claims file, the latest claims' gifts are claimed again. Only the claim's number shows it.
+- **Should a declaration be refused if its donor has no gift?** Here it's accepted, since donors may
+  sign before they give. So a misspelled name leaves gifts unclaimed, or has them repaid, and an
+  unclaimed one is only listed near its deadline or by `--explain`.
 
 ## Rules that must always hold
 1. A gift is claimed only if a valid declaration covers its date.
@@ -35,14 +50,15 @@
   gift with no benefits always passes.
 - A gift can be claimed on the day of its deadline. After that its top-up is kept if it still
   qualifies, and repaid if it doesn't.
-- A past claim that took too much or too little for a gift is corrected by the difference.
+- A past claim that took too much or too little for a gift is corrected by the difference. Its date
+  isn't compared with the gift's date or deadline, or with the dates of other past claims.
 - A gift that fails in several ways is given the first of these reasons: dated in the future, an
   amount of 0, refunded, over the gift's limit, over the yearly limit, and last its declaration.
 - A repayment's note says "partly refunded" only if nothing would be owed without the refunds.
 - A gift that lacks a declaration is listed as if it alone were declared. So a donor's listed gifts
   may not all fit in the yearly limit together. A deadline after the year 9999 gets no warning.
-- A gift that's refunded in full or over a benefit limit isn't listed as about to become too old,
-  since no declaration would save it.
+- A gift that's refunded in full or over a benefit limit isn't listed as about to become too old.
+  That's so even if declaring an earlier gift would rearrange the yearly limit and let it in.
 - An empty claim isn't recorded, and uses no number.
 - Donors and gift ids are matched exactly, including case. A declaration or a cancellation whose
   donor is blank is refused.

@@ -90,7 +90,7 @@ pub fn make_claim(records: Records, edit past: List<Claim>, today: Date) {
 **Proved,** for every review that it returns:
 - A gift is claimed only if a signed, uncanceled declaration covers its date, its benefits are
   within its band and the donor's yearly limit, and its deadline hasn't passed. Gifts use up the
-  yearly limit in order of date and then of id.
+  yearly limit in order of date and then of id. A gift with no donor is never claimed.
 - Each gift has the verdict that the records imply, including the reason why it doesn't qualify.
 - Its top-up is at the rate in force when it was given, on the part that wasn't refunded.
 - For each gift, the claim repays exactly what's held beyond what it earns, and adds exactly what's
@@ -106,7 +106,8 @@ pub fn make_claim(records: Records, edit past: List<Claim>, today: Date) {
 the warning period from its options, with or without `--record`.
 
 The proofs of `prepare` start from the values that it's given and end at the review. They can't
-tell whether the records are true, or whether the latest claim is missing from the past claims.
+tell whether the records are true, or whether the latest claim is missing from the past claims. The
+deadline is applied to the new claim only, so a past claim that was made too late isn't repaid.
 
 **Only tested:**
 - Which fault a refusal names, the notes on a claim's lines, the order of the lines and the
