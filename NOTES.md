@@ -1,30 +1,13 @@
 # Notes
 
 ## Open questions
-- **Does "claimed twice or repaid twice" count the money, or the times that a gift is named?** We
-  count the money. A gift that is refunded in two parts is repaid in two parts, and a gift that was
-  repaid is claimed again if it qualifies again, as after a new declaration. The other reading would
-  have the charity keep money that it owes, or lose money that it's due.
-- **Which scheme is this?** The brief names none, so every figure is supplied. The shape of the rules
-  follows the United Kingdom's Gift Aid: a top-up that restores the donor's tax, a limit on each
-  gift's benefits, a limit on each donor's benefits in a tax year, and a deadline in whole tax years.
-- **Can a cancellation reach back?** Here it can, since it says from which date it applies. Whether a
-  donor may do that is left to whoever keeps the records.
 - **Should a gift that's already claimed keep its share of the yearly limit?** Here the oldest gift
   gets it, so a late declaration can cost money. The report can ask for a declaration that brings
   250 and forces a repayment of 12,500 on a later gift, with no warning. After the deadline, it
   forces the repayment and brings nothing. The alternative is to serve claimed gifts first.
-- **Should a past claim that was made too late be repaid?** Here its top-up is kept if the gift
-  qualifies, and nothing is said. That also happens if a claimed gift's date is corrected to an
-  earlier year. The alternative is to repay it, or to list it.
 - **Should the report's Amount be the gift less its refunds?** Here it's the whole gift, so 100 with
   60 refunded is shown as 100.00 with a top-up of 10.00. Someone who copies that Amount to a tax form
   would claim too much.
-- **Should the records say how many claims have been made?** Here they don't, so with an old copy
-  of the claims file, the latest claims' gifts are claimed again. Only the claim's number shows it.
-- **Should a declaration be refused if its donor has no gift?** Here it's accepted, since donors may
-  sign before they give. So a misspelled name leaves gifts unclaimed, or has them repaid, and an
-  unclaimed one is only listed near its deadline or by `--explain`.
 
 ## Rules that must always hold
 1. A gift is claimed only if a valid declaration covers its date.
@@ -37,9 +20,15 @@
 6. Nothing is claimed after its deadline, and a gift whose top-up is about to be lost is listed.
 
 ## Other rules
+- The scheme is shaped like the United Kingdom's Gift Aid, with every figure supplied: a top-up that
+  restores the donor's tax, a limit on each gift's benefits, a limit on each donor's benefits in a
+  tax year, and a deadline in whole tax years.
+- "Twice" counts the money, and not the times that a gift is named. A gift that's refunded in two
+  parts is repaid in two parts, and one that was repaid is claimed again if it qualifies again.
 - A top-up is rounded down to the penny for each gift, and not once for the whole claim.
 - A gift or a declaration that's dated after the claim doesn't count yet. A cancellation, refund or
   benefit counts as soon as it's in the records.
+- A cancellation may reach back to gifts from before it was received.
 - A cancellation also ends a declaration signed on the day it was received. One signed later stands,
   and may be backdated over the canceled time.
 - Only the claim's deadline limits how far a declaration can be backdated.
@@ -52,6 +41,9 @@
   qualifies, and repaid if it doesn't.
 - A past claim that took too much or too little for a gift is corrected by the difference. Its date
   isn't compared with the gift's date or deadline, or with the dates of other past claims.
+- A past claim that looks late is kept, and nothing is said. The scheme gives only today's time
+  limit, which may not be the one that applied then.
+- The records don't count the claims, so an old copy of the claims file has gifts claimed again.
 - A gift that fails in several ways is given the first of these reasons: dated in the future, an
   amount of 0, refunded, over the gift's limit, over the yearly limit, and last its declaration.
 - A repayment's note says "partly refunded" only if nothing would be owed without the refunds.
@@ -62,6 +54,8 @@
 - An empty claim isn't recorded, and uses no number.
 - Donors and gift ids are matched exactly, including case. A declaration or a cancellation whose
   donor is blank is refused.
+- A declaration from someone with no gift is accepted. So a misspelled name leaves gifts unclaimed,
+  or has them repaid, and an unclaimed one is only listed near its deadline or by `--explain`.
 - Nothing is prepared if two gifts share an id; a gift is older than the first period or is refunded
   beyond its amount; a refund, benefit or past claim names an unknown gift; a cancellation names
   someone with no gift or declaration; or past claims aren't numbered 1, 2, 3 and so on, repay more

@@ -38,6 +38,10 @@ so that it isn't made again:
     cp example/claims.json tmp/claims.json
     tmp/main example/records.json tmp/claims.json --on 2027-01-09 --record
 
+**Always use the latest claims file. With an old copy, gifts are claimed again,** and repayments are
+made again, since nothing else says how many claims you've made. Before you send a claim, check that
+its number follows that of the last one you sent.
+
 If you have never claimed, start with a claims file that holds `[]`. `--explain` also lists every
 gift with its verdict, `--json` prints everything as JSON, and `--warn-days N` changes the 90 days'
 warning. The exit code is 1 for faulty contents, 2 for a wrong option or a file that can't be read
