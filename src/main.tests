@@ -324,3 +324,87 @@ test "two runs at once act as if one ran after the other" with scenarios {
 test "whatever fails, the claim is recorded whole or not at all" with scenarios {
   with_example(() => check_all_or_nothing(record, reads: [preview]))
 }
+
+const gift_aid = """
+  "scheme": \{
+    "year_ends": \{ "month": 4, "day": 5 },
+    "years_to_claim": 4,
+    "periods": [\{
+      "from": "2019-04-06",
+      "tax_percent": 20,
+      "yearly_benefit_limit": 2500,
+      "benefit_bands": [\{ "above": 0, "percent": 25 }, \{ "above": 100, "base": 25, "percent": 5 }]
+    }]
+  }
+  """
+
+// Previews a claim. `fields` are all of the records' fields but the scheme.
+fn printed_for(fields: [Str], claims: Str, options: Str = "") -> Text {
+  write_file("records", "\{ {gift_aid}, {fields.join(" ")} }")
+  write_file("claims", claims)
+  result = run_command("{preview} {options}")
+  expect result.exit_code == 0 and result.stderr == ""
+  result.stdout
+}
+
+test "a partly refunded gift is claimed with the Amount that was kept" with scenarios {
+  with_example(() => {
+    records = [
+      `"gifts": [{"id": "G1", "donor": "Ann", "date": "2026-06-01", "amount": 100}],`,
+      `"declarations": [{"donor": "Ann", "signed": "2026-06-01", "covers_from": "2026-06-01"}],`,
+      `"refunds": [{"gift": "G1", "amount": 60}]`,
+    ]
+
+    expect printed_for(records, "[]") == """
+      Claim 1, dated 2027-01-09
+
+      Additions
+      Gift  Donor  Given       Amount  Top-up  Note
+      G1    Ann    2026-06-01   40.00   10.00  first claim
+
+      Added 10.00, repaid 0.00: 10.00 to receive.
+
+      """
+
+    [finding] = json.decode<Review>(printed_for(records, "[]", "--json")).findings
+      else panic("there's one gift")
+    expect finding.gift.amount == 100 and finding.kept == 40
+  })
+}
+
+test "repayments, warnings and the explanation take refunds off the Amount" with scenarios {
+  with_example(() => {
+    records = [
+      `"gifts": [{"id": "G1", "donor": "Bryn", "date": "2022-12-24", "amount": 200},`,
+      `{"id": "G2", "donor": "Cora", "date": "2025-06-01", "amount": 100},`,
+      `{"id": "G3", "donor": "Cora", "date": "2026-02-01", "amount": 500}],`,
+      `"declarations": [{"donor": "Cora", "signed": "2025-06-01", "covers_from": "2025-06-01"}],`,
+      `"refunds": [{"gift": "G1", "amount": 30}, {"gift": "G2", "amount": 100},`,
+      `{"gift": "G3", "amount": 100}, {"gift": "G1", "amount": 10}]`,
+    ]
+
+    claims = `[{"number": 1, "date": "2026-04-30", "additions": [`
+      + `{"gift": "G2", "amount": 25}, {"gift": "G3", "amount": 125}]}]`
+    expect printed_for(records, claims, "--explain") == """
+      Claim 2, dated 2027-01-09
+
+      Repayments
+      Gift  Donor  Given       Amount  Top-up  Note
+      G2    Cora   2025-06-01    0.00   25.00  refunded
+      G3    Cora   2026-02-01  400.00   25.00  partly refunded
+
+      Added 0.00, repaid 50.00: 50.00 to pay.
+
+      About to become too old
+      Gift  Donor  Given       Amount  At stake  Note
+      G1    Bryn   2022-12-24  160.00     40.00  needs a declaration and a claim by 2027-04-05
+
+      All gifts
+      Gift  Donor  Given       Amount   Earns  Note
+      G1    Bryn   2022-12-24  160.00    0.00  no declaration
+      G2    Cora   2025-06-01    0.00    0.00  refunded
+      G3    Cora   2026-02-01  400.00  100.00  qualifies
+
+      """
+  })
+}
