@@ -1,5 +1,5 @@
-import /topup { Claim, Records, prepare }
-import ./samples { cancellation, day, declaration, entry, gift, records_of }
+import /topup { Amount, Claim, Declaration, Records, prepare }
+import ./samples { cancellation, day, declaration, entry, gift, records_of, sample_scheme }
 
 // One gift for each verdict. Those from June 2020 can be claimed until April 5, 2025.
 fn review_of_every_verdict() -> Review {
@@ -106,4 +106,76 @@ test "a claim whose lines cancel out is shown" {
     Added 25.00, repaid 25.00: 0.00 to receive.
 
     """
+}
+
+// Drawn gifts are reviewed on this day. Their dates are in three tax years, of which the first is
+// too old, the second has four days left, and the third has a year more.
+const review_day = "2025-04-01"
+
+const gift_dates: List<Text> = [
+  "2020-04-05", "2020-04-06", "2020-09-01", "2021-04-05", "2021-04-06", "2021-09-01",
+]
+
+const benefit_values: List<Amount> = [0, 100, 200, 300, 300.01, 500]
+const refund_values: List<Amount> = [0.01, 60, 400, 1000, 2000, 5000]
+
+type Choice = Int where 0 <= it < 6
+type Refunds = List<Choice> where it.size <= 2
+type Donor = ann | bob
+type Paperwork = declared | undeclared | canceled
+
+// A gift of 10,000, with all that has happened to it.
+type DrawnGift {
+  donor: Donor,
+  date: Choice,
+  benefit: Choice,
+  refunds: Refunds,
+  paperwork: Paperwork,
+  was_claimed: Bool,
+}
+
+type Books { records: Records, past: List<Claim> }
+
+// Each gift's id is "g" and its position. Both donors canceled all that they had signed by 2002.
+fn Books.new(drawn: [DrawnGift]) -> Books {
+  var records = Records { scheme: sample_scheme(), gifts: [] }
+  var made = Claim { number: 1, date: day("2022-01-01") }
+  for at, item in drawn {
+    (id, donor, date) = ("g{at}", item.donor.name, gift_dates[item.date])
+    records.gifts.push(gift(id, date, 10_000, donor))
+    records.benefits.push(entry(id, benefit_values[item.benefit]))
+    records.refunds += item.refunds.map(refund => entry(id, refund_values[refund]))
+    records.cancellations.push(cancellation(donor, "2002-01-01", "2000-01-01"))
+    if item.paperwork is not :undeclared {
+      signed = if item.paperwork is :canceled { "2001-01-01" } else { "2003-01-01" }
+      form = Declaration { ..declaration(donor, signed, date), covers_to: day(date) }
+      records.declarations.push(form)
+    }
+
+    if item.was_claimed { made.additions.push(entry(id, 2500)) }
+  }
+
+  Books { records, past: [made] }
+}
+
+fn Books.review(self, warning_days: Size) -> Review {
+  prepare(@records, @past, day(review_day), warning_days)
+}
+
+// The words of each line that's about a drawn gift, whichever table it's in.
+fn rows_in(printed: Str) -> List<List<Text>> {
+  printed.lines()
+    .filter(line => line.starts_with("g"))
+    .map(line => line.words().map(word => "{word}"))
+}
+
+test "every Amount in the report is money that the charity kept" (drawn: [DrawnGift; 12]) {
+  review = Books(drawn).review(400)
+  rows = rows_in(summary(review) + explanation(review))
+  for at, item in drawn {
+    var kept: Amount = 10_000
+    for refund in item.refunds { kept -= refund_values[refund] }
+    expect Set.of(rows.filter(words => words[0] == "g{at}").map(words => words[3])).keys()
+      == ["{kept}"]
+  }
 }
