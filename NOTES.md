@@ -5,9 +5,6 @@
   gets it, so a late declaration can cost money. The report can ask for a declaration that brings
   250 and forces a repayment of 12,500 on a later gift, with no warning. After the deadline, it
   forces the repayment and brings nothing. The alternative is to serve claimed gifts first.
-- **Should the report's Amount be the gift less its refunds?** Here it's the whole gift, so 100 with
-  60 refunded is shown as 100.00 with a top-up of 10.00. Someone who copies that Amount to a tax form
-  would claim too much.
 
 ## Rules that must always hold
 1. A gift is claimed only if a valid declaration covers its date.
@@ -18,6 +15,7 @@
 5. Each claim puts everything right: all that we owe is repaid, and all that we can still claim is
    claimed.
 6. Nothing is claimed after its deadline, and a gift whose top-up is about to be lost is listed.
+7. Every Amount in the report is money that the charity kept: the gift less all its refunds.
 
 ## Other rules
 - The scheme is shaped like the United Kingdom's Gift Aid, with every figure supplied: a top-up that

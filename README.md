@@ -22,7 +22,7 @@ Repayments
 Gift  Donor  Given       Amount  Top-up  Note
 G3    Cora   2025-06-01  100.00   25.00  benefits over the limit for the gift
 G4    Dev    2025-09-10   60.00   15.00  declaration canceled
-G5    Cora   2026-02-01  500.00   25.00  partly refunded
+G5    Cora   2026-02-01  400.00   25.00  partly refunded
 
 Added 26.37, repaid 65.00: 38.63 to pay.
 
@@ -32,8 +32,11 @@ G1    Ann    2022-08-14   80.00     20.00  send this claim by 2027-04-05
 G2    Bryn   2022-12-24  200.00     50.00  needs a declaration and a claim by 2027-04-05
 ```
 
-That changes nothing. When you send the claim, add `--record`, which appends it to the claims file
-so that it isn't made again:
+In every table, Amount is the gift less all its refunds. In the JSON, a gift's `amount` is the whole
+gift.
+
+That command changes nothing. When you send the claim, add `--record`, which appends it to the claims
+file so that it isn't made again:
 
     cp example/claims.json tmp/claims.json
     tmp/main example/records.json tmp/claims.json --on 2027-01-09 --record

@@ -9,7 +9,7 @@ Repayments
 Gift  Donor  Given       Amount  Top-up  Note
 G3    Cora   2025-06-01  100.00   25.00  benefits over the limit for the gift
 G4    Dev    2025-09-10   60.00   15.00  declaration canceled
-G5    Cora   2026-02-01  500.00   25.00  partly refunded
+G5    Cora   2026-02-01  400.00   25.00  partly refunded
 
 Added 26.37, repaid 65.00: 38.63 to pay.
 

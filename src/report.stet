@@ -1,31 +1,41 @@
 // Lays out a Review for the treasurer to read.
 import unicode { Align }
-import /topup { Entry, Gift, Review }
+import /topup { Entry, Finding, Review }
+
+type Findings { by_gift: Map<Text, Finding> }
+
+fn Findings.new(review: Review) -> Findings {
+  Findings { by_gift: Map.of(review.findings, finding => (finding.gift.id, finding)) }
+}
+
+fn Findings.of(self, gift: Text) -> read Finding {
+  @by_gift.get(gift) else panic("each gift that a review names has a finding")
+}
 
 pub fn summary(review: Review) -> Text {
   next = review.next_claim
+  findings = Findings(review)
   if next.is_empty() {
-    return "Nothing to claim or repay on {next.date}.\n" + expiring(review)
+    return "Nothing to claim or repay on {next.date}.\n" + expiring(review, findings)
   }
 
-  gifts = Map.of(review.findings, finding => (finding.gift.id, finding.gift))
   net = review.added - review.repaid
   "Claim {next.number}, dated {next.date}\n"
-    + section("Additions", "Top-up", next.additions.map(line => line_row(line, gifts)))
-    + section("Repayments", "Top-up", next.repayments.map(line => line_row(line, gifts)))
+    + section("Additions", "Top-up", next.additions.map(line => line_row(line, findings)))
+    + section("Repayments", "Top-up", next.repayments.map(line => line_row(line, findings)))
     + "\nAdded {review.added}, repaid {review.repaid}: {net.abs()} to {if net < 0 { "pay" } else { "receive" }}.\n"
-    + expiring(review)
+    + expiring(review, findings)
 }
 
 // Says what every gift earns, and why.
 pub fn explanation(review: Review) -> Text {
   section("All gifts", "Earns", review.findings.map(finding => {
     age = if finding.is_too_old(review.next_claim.date) { ", past its deadline" } else { "" }
-    row(finding.gift, "{finding.earned()}", "{finding.verdict.words}{age}")
+    row(finding, "{finding.earned()}", "{finding.verdict.words}{age}")
   }))
 }
 
-fn expiring(review: Review) -> Text {
+fn expiring(review: Review, findings: Findings) -> Text {
   section("About to become too old", "At stake", review.expiring.map(warning => {
     action = match warning.verdict {
       :qualifies => "send this claim"
@@ -33,17 +43,18 @@ fn expiring(review: Review) -> Text {
       else => "needs a declaration and a claim"
     }
 
-    row(warning.gift, "{warning.at_stake}", "{action} by {warning.deadline}")
+    row(findings.of(warning.gift.id), "{warning.at_stake}", "{action} by {warning.deadline}")
   }))
 }
 
-fn line_row(line: Entry, gifts: Map<Text, Gift>) -> List<Text> {
-  gift = gifts.get(line.gift) else panic("each line of the claim is for a gift that has a finding")
-  row(gift, "{line.amount}", line.note else "")
+fn line_row(line: Entry, findings: Findings) -> List<Text> {
+  row(findings.of(line.gift), "{line.amount}", line.note else "")
 }
 
-fn row(gift: Gift, amount: Str, note: Str) -> List<Text> {
-  [gift.id, gift.donor, "{gift.date}", "{gift.amount}", amount, note]
+// The Amount gets copied to tax forms, so it mustn't include money that was given back.
+fn row(finding: Finding, top_up: Str, note: Str) -> List<Text> {
+  gift = finding.gift
+  [gift.id, gift.donor, "{gift.date}", "{finding.kept}", top_up, note]
 }
 
 fn section(title: Str, amount_heading: Str, rows: [List<Text>]) -> Text {

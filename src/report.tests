@@ -1,4 +1,4 @@
-import /topup { Amount, Claim, Declaration, Records, prepare }
+import /topup { Amount, Claim, Declaration, Gift, Records, prepare }
 import ./samples { cancellation, day, declaration, entry, gift, records_of, sample_scheme }
 
 // One gift for each verdict. Those from June 2020 can be claimed until April 5, 2025.
@@ -27,10 +27,10 @@ test "the explanation shows earnings only for gifts that qualify" {
     All gifts
     Gift      Donor  Given         Amount  Earns  Note
     old       ann    2019-06-01      8.00   2.00  qualifies, past its deadline
-    good      ann    2020-06-01    100.00  20.00  qualifies
+    good      ann    2020-06-01     80.00  20.00  qualifies
     unsigned  bob    2020-06-02     40.00   0.00  no declaration
     stopped   cat    2020-06-03     20.00   0.00  declaration canceled
-    returned  ann    2020-06-04     60.00   0.00  refunded
+    returned  ann    2020-06-04      0.00   0.00  refunded
     dinner    ann    2020-06-05     80.00   0.00  benefits over the limit for the gift
     cruise    ann    2020-06-06  20000.00   0.00  benefits over the yearly limit
     mistake   ann    2020-06-07      0.00   0.00  nothing was given
@@ -45,13 +45,13 @@ test "each warning says what would save its gift" {
 
     Additions
     Gift  Donor  Given       Amount  Top-up  Note
-    good  ann    2020-06-01  100.00   20.00  first claim
+    good  ann    2020-06-01   80.00   20.00  first claim
 
     Added 20.00, repaid 0.00: 20.00 to receive.
 
     About to become too old
     Gift      Donor  Given       Amount  At stake  Note
-    good      ann    2020-06-01  100.00     20.00  send this claim by 2025-04-05
+    good      ann    2020-06-01   80.00     20.00  send this claim by 2025-04-05
     unsigned  bob    2020-06-02   40.00     10.00  needs a declaration and a claim by 2025-04-05
     stopped   cat    2020-06-03   20.00      5.00  canceled; needs a new declaration and a claim by 2025-04-05
 
@@ -84,7 +84,7 @@ test "a claim that only repays is shown" {
 
     Repayments
     Gift  Donor  Given       Amount  Top-up  Note
-    a     ann    2020-06-01  100.00   25.00  refunded
+    a     ann    2020-06-01    0.00   25.00  refunded
 
     Added 0.00, repaid 25.00: 25.00 to pay.
 
@@ -101,7 +101,7 @@ test "a claim whose lines cancel out is shown" {
 
     Repayments
     Gift  Donor  Given       Amount  Top-up  Note
-    a     ann    2020-06-01  100.00   25.00  refunded
+    a     ann    2020-06-01    0.00   25.00  refunded
 
     Added 25.00, repaid 25.00: 0.00 to receive.
 
