@@ -1,4 +1,4 @@
-import /topup { Amount, Claim, Declaration, Gift, Records, prepare }
+import /topup { Amount, Claim, Declaration, Gift, Period, Records, prepare }
 import ./samples { cancellation, day, declaration, entry, gift, records_of, sample_scheme }
 
 // One gift for each verdict. Those from June 2020 can be claimed until April 5, 2025.
@@ -178,4 +178,49 @@ test "every Amount in the report is money that the charity kept" (drawn: [DrawnG
     expect Set.of(rows.filter(words => words[0] == "g{at}").map(words => words[3])).keys()
       == ["{kept}"]
   }
+}
+
+// Has the donor of a drawn gift declare for the whole of its tax year.
+fn Books.declare_year_of(edit self, given: Gift) {
+  year = if given.date > day("{given.date.year}-04-05") {
+    given.date.year
+  } else {
+    given.date.year - 1
+  }
+
+  form = declaration(given.donor, review_day, "{year}-04-06")
+  @records.declarations.push(Declaration { ..form, covers_to: day("{year + 1}-04-05") })
+}
+
+const later_limits: List<Amount?> = [500, none, 0, 300, 600, 900]
+
+// The terms change partway through a tax year, and may then give no top-up at all.
+test "the gifts shown at risk are just those that lose out if the report's advice is taken" (
+  drawn: [DrawnGift; 12],
+  later_limit: Choice,
+  is_taxed: Bool,
+) {
+  var books = Books(drawn)
+  books.records.scheme.periods.push(Period {
+    ..sample_scheme().periods[1],
+    from: day("2020-09-01"),
+    tax_percent: if is_taxed { 20 } else { 0 },
+    yearly_benefit_limit: later_limits[later_limit],
+  })
+
+  warning_days: Size = each(0, 90, 400)
+  before = books.review(warning_days)
+  for warning in before.expiring {
+    if warning.verdict is not :qualifies { books.declare_year_of(warning.gift) }
+  }
+
+  var losses = List<Text>()
+  for at, after in books.review(warning_days).findings {
+    earned = before.findings[at].earned()
+    if after.earned() < earned { losses.push("{after.gift.id} {earned}") }
+  }
+
+  printed = summary(before)
+  (_, table) = printed.cut_text("At risk from a declaration")
+  expect rows_in(table else "").map(words => "{words[0]} {words[4]}") == losses
 }
