@@ -1,10 +1,7 @@
 # Notes
 
 ## Open questions
-- **Should a gift that's already claimed keep its share of the yearly limit?** Here the oldest gift
-  gets it, so a late declaration can cost money. The report can ask for a declaration that brings
-  250 and forces a repayment of 12,500 on a later gift, with no warning. After the deadline, it
-  forces the repayment and brings nothing. The alternative is to serve claimed gifts first.
+None.
 
 ## Rules that must always hold
 1. A gift is claimed only if a valid declaration covers its date.
@@ -16,6 +13,9 @@
    claimed.
 6. Nothing is claimed after its deadline, and a gift whose top-up is about to be lost is listed.
 7. Every Amount in the report is money that the charity kept: the gift less all its refunds.
+8. The gifts shown at risk are just those that would lose their top-up if the listed donors declared
+   all their gifts in those tax years.
+9. A warning never changes what is claimed or repaid.
 
 ## Other rules
 - The scheme is shaped like the United Kingdom's Gift Aid, with every figure supplied: a top-up that
@@ -33,8 +33,8 @@
 - Benefits may equal a limit. Above it the whole gift is disqualified. The limits are those in force
   on the gift's date, and a band is set against what's left of the gift after refunds.
 - Only qualifying gifts use up a donor's yearly limit, oldest first, and on one day in the text order
-  of their ids. So backdating a declaration can disqualify a later gift, even after the deadline. A
-  gift with no benefits always passes.
+  of their ids. So backdating a declaration can disqualify a later gift, even one that was claimed,
+  and even after the deadline. A gift with no benefits always passes.
 - A gift can be claimed on the day of its deadline. After that its top-up is kept if it still
   qualifies, and repaid if it doesn't.
 - A past claim that took too much or too little for a gift is corrected by the difference. Its date

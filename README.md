@@ -2,8 +2,9 @@
 
 A library that corrects a charity's claims for tax top-ups, with a small command that drives it.
 Give it the gifts, declarations, cancellations, refunds, benefits, past claims and the scheme's
-figures. It retests every gift, and returns the next claim, with its additions and repayments, and
-the gifts that are about to become too old. NOTES.md has the open questions and the finer rules.
+figures. It retests every gift, and returns the next claim, with its additions and repayments, the
+gifts that are about to become too old, and those that a late declaration would put at risk.
+NOTES.md has the finer rules.
 
 ## The command
 
@@ -50,6 +51,32 @@ gift with its verdict, `--json` prints everything as JSON, and `--warn-days N` c
 warning. The exit code is 1 for faulty contents, 2 for a wrong option or a file that can't be read
 or saved, and 3 if output was lost.
 
+## Before you ask for a declaration
+
+A donor's oldest gifts get their yearly limit on benefits, so declaring one gift can disqualify a
+later one, even if it has been claimed. The report then has another table, and `--json` always has
+the same list, as `at_risk`:
+
+```text
+About to become too old
+Gift  Donor  Given        Amount  At stake  Note
+G1    Ann    2022-06-01  1000.00    250.00  needs a declaration and a claim by 2027-04-05
+
+At risk from a declaration
+Gift  Donor  Given         Amount   At risk  Note
+G2    Ann    2022-09-01  50000.00  12500.00  over the yearly limit if earlier gifts are declared
+```
+
+The warning takes each donor and tax year that has a gift listed as needing a declaration, or a new
+one. It supposes that valid declarations cover **all** of that donor's gifts in that tax year. A gift
+is at risk if it earns a top-up now and would then be over the yearly limit, whether or not it has
+been claimed. The amount at risk is all that it earns now.
+
+**Declaring only some of the gifts can come out differently:** a gift that's shown may be safe, and
+one that isn't shown may lose its top-up. Nor is there a warning about any other tax year, such as
+one whose deadline has passed, though a declaration that reaches it can still force a repayment. To
+see what one declaration would do, add it to a copy of the records, and run without `--record`.
+
 ## The input
 
 example/ has one of each file. Dates are written as `2027-01-09`, and amounts have at most two
@@ -82,6 +109,7 @@ pub fn make_claim(records: Records, edit past: List<Claim>, today: Date) {
   review = prepare(records, past, today, warning_days: 60)
   Console.print("add {review.added}, repay {review.repaid}")
   for warning in review.expiring { Console.print("{warning.gift.id} by {warning.deadline}") }
+  for risk in review.at_risk { Console.print("{risk.gift.id} could lose {risk.top_up}") }
   if not review.next_claim.is_empty() { past.push(review.next_claim) }
 }
 ```

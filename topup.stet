@@ -10,6 +10,7 @@ import ./src/entries { Totals, total_for }
 import ./src/gifts { ids_of, is_oldest_first, is_right, retest }
 import ./src/money { safe_total }
 import ./src/problems
+import ./src/risks { gifts_at_risk }
 import ./src/scheme { is_in_time }
 
 // The types that a caller builds or reads.
@@ -33,6 +34,7 @@ pub type Cancellation = declarations.Cancellation
 pub type Signer = declarations.Signer
 pub type Entry = entries.Entry
 pub type Claim = claims.Claim
+pub type AtRisk = risks.AtRisk
 pub type Problem = problems.Problem
 
 pub const default_warning_days = 90
@@ -46,6 +48,7 @@ pub data Review {
   added: Amount,
   repaid: Amount,
   expiring: List<Expiring>,  // soonest first
+  at_risk: List<AtRisk>,     // oldest first, if the declarations that `expiring` needs are made
   findings: List<Finding>,   // one for each gift, oldest first
 }
 
@@ -185,12 +188,14 @@ pub fn prepare(
   proof holdings_fit(past, findings.map(finding => finding.gift))
   proof top_ups_fit(findings, records, today)
   additions = Totals(next.additions, ids_of(findings))
+  expiring = findings.filter_map(
+    finding => warning_for(finding, additions.of(finding.gift.id), today, warning_days)
+  )
   Review {
     added: total_of(next.additions),
     repaid: total_of(next.repayments),
-    expiring: findings.filter_map(
-      finding => warning_for(finding, additions.of(finding.gift.id), today, warning_days)
-    ),
+    at_risk: gifts_at_risk(findings, needing_declarations(expiring), records.scheme),
+    expiring,
     next_claim: next,
     findings,
   }
@@ -208,6 +213,10 @@ fn warning_for(finding: Finding, addition: Amount, today: Date, days: Int) -> Ex
 
   if at_stake == 0 { return none }
   Expiring { gift: finding.gift, deadline, at_stake, verdict: finding.verdict }
+}
+
+fn needing_declarations(expiring: [Expiring]) -> List<Gift> {
+  expiring.filter(warning => warning.verdict is not :qualifies).map(warning => warning.gift)
 }
 
 fn total_of(lines: [Entry]) -> Amount {

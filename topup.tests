@@ -81,3 +81,57 @@ test "a charity with no gifts has nothing to claim" {
   review = prepare(records_of([]), [], day("2022-01-01"))
   expect review.next_claim.is_empty() and review.expiring.is_empty()
 }
+
+// Ann's declaration starts in July 2020. Her yearly limit is 500, and each gift of 10,000 earns
+// 2,500.
+fn late_signer(take gifts: List<Gift>, take benefits: List<Entry>) -> Records {
+  declarations = [declaration("ann", "2020-07-01", "2020-07-01")]
+  Records { ..records_of(gifts), declarations, benefits }
+}
+
+fn risks(records: Records, today: Str = "2025-04-01") -> List<Text> {
+  prepare(records, [], day(today)).at_risk.map(risk => "{risk.gift.id} {risk.top_up}")
+}
+
+test "gifts at risk are in order of date and id, until the deadline passes" {
+  records = late_signer(
+    [
+      gift("b", "2020-09-01", 10_000),
+      gift("a", "2020-09-01", 10_000),
+      gift("c", "2020-08-01", 8000),
+      gift("unsigned", "2020-06-01", 10_000),
+    ],
+    [entry("unsigned", 500), entry("a", 1), entry("b", 1), entry("c", 1)],
+  )
+  expect risks(records, "2025-04-05") == ["c 2000.00", "a 2500.00", "b 2500.00"]
+  expect risks(records, "2025-04-06").is_empty()
+}
+
+// With a declared, b is pushed out. That lets c in, which leaves no room for d.
+test "a gift that's over the yearly limit now can put a later one at risk" {
+  records = late_signer(
+    [
+      gift("a", "2020-06-01", 10_000),
+      gift("b", "2020-07-01", 10_000),
+      gift("c", "2020-08-01", 10_000),
+      gift("d", "2020-09-01", 10_000),
+    ],
+    [entry("a", 150), entry("b", 400), entry("c", 300), entry("d", 100)],
+  )
+  expect risks(records) == ["b 2500.00", "d 2500.00"]
+}
+
+test "benefits that would only be too large once declared don't stop the claim" {
+  most = Money.units(Int.max_value())
+  var records = late_signer(
+    [gift("a", "2020-06-01", 4), gift("b", "2020-06-02", 4), gift("c", "2020-07-01", 4)],
+    [entry("a", most), entry("b", most), entry("c", 0.01)],
+  )
+  edit terms = records.scheme.periods[1]
+  terms.benefit_bands[0].base = most
+  terms.yearly_benefit_limit = none
+  later = Period { ..terms, from: day("2020-07-01"), yearly_benefit_limit: most }
+  records.scheme.periods.push(later)
+  expect prepare(records, [], day("2025-04-01")).added == 1
+  expect risks(records) == ["c 1.00"]
+}

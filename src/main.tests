@@ -444,6 +444,20 @@ test "a report that asks for a declaration says what signing it would cost" with
   })
 }
 
+test "the JSON always has the gifts at risk, each with its whole gift" with scenarios {
+  with_example(() => {
+    (first_benefits, listed) = each(
+      ("20", `[]`),
+      (
+        "50",
+        `[{"gift":{"id":"G2","donor":"Ann","date":"2022-09-01","amount":50000.00},"top_up":12500.00}]`,
+      ),
+    )
+    printed = printed_for_ann(first_benefits, options: "--json")
+    expect printed.replace(" ", "").replace("\n", "").contains(`"at_risk":` + "{listed},")
+  })
+}
+
 test "nothing is at risk if the benefits all fit, or no declaration is asked for" with scenarios {
   with_example(() => {
     expect printed_for_ann(first_benefits: "20") == """

@@ -15,8 +15,9 @@ fn Findings.of(self, gift: Text) -> read Finding {
 pub fn summary(review: Review) -> Text {
   next = review.next_claim
   findings = Findings(review)
+  warnings = expiring(review, findings) + at_risk(review, findings)
   if next.is_empty() {
-    return "Nothing to claim or repay on {next.date}.\n" + expiring(review, findings)
+    return "Nothing to claim or repay on {next.date}.\n" + warnings
   }
 
   net = review.added - review.repaid
@@ -24,7 +25,7 @@ pub fn summary(review: Review) -> Text {
     + section("Additions", "Top-up", next.additions.map(line => line_row(line, findings)))
     + section("Repayments", "Top-up", next.repayments.map(line => line_row(line, findings)))
     + "\nAdded {review.added}, repaid {review.repaid}: {net.abs()} to {if net < 0 { "pay" } else { "receive" }}.\n"
-    + expiring(review, findings)
+    + warnings
 }
 
 // Says what every gift earns, and why.
@@ -45,6 +46,12 @@ fn expiring(review: Review, findings: Findings) -> Text {
 
     row(findings.of(warning.gift.id), "{warning.at_stake}", "{action} by {warning.deadline}")
   }))
+}
+
+fn at_risk(review: Review, findings: Findings) -> Text {
+  note = "over the yearly limit if earlier gifts are declared"
+  rows = review.at_risk.map(risk => row(findings.of(risk.gift.id), "{risk.top_up}", note))
+  section("At risk from a declaration", "At risk", rows)
 }
 
 fn line_row(line: Entry, findings: Findings) -> List<Text> {

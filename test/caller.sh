@@ -10,8 +10,8 @@ stet add "$project" station/topup
 cat > src/main.stet <<'END'
 import time { Date }
 import station/topup {
-  Amount, Band, Cancellation, Claim, Declaration, Entry, Expiring, Finding, Gift, Period, Problem,
-  Records, Review, Scheme, Verdict, YearEnd, prepare,
+  Amount, AtRisk, Band, Cancellation, Claim, Declaration, Entry, Expiring, Finding, Gift, Period,
+  Problem, Records, Review, Scheme, Verdict, YearEnd, prepare,
 }
 
 fn day(text: Str) -> Date { Date.parse(text) else panic("the date is valid") }
@@ -43,6 +43,8 @@ fn main() {
   warning: Expiring = review.expiring[0]
   verdict: Verdict = finding.verdict
   Console.print("{verdict.words}, earns {finding.earned()}, add {review.added} by {warning.deadline}")
+  at_risk: List<AtRisk> = review.at_risk
+  Console.print("at risk: {at_risk.map(risk => (risk.gift.id, risk.top_up))}")
   Console.print("settled: {prepare(records, past + [review.next_claim], today).next_claim.is_empty()}")
   _ = prepare(records, past, start) catch Problem(problem) {
     Console.print("{problem is :later_claim(1)}: {problem}")
@@ -52,6 +54,7 @@ END
 stet run src/main.stet > printed
 diff - printed <<'END'
 qualifies, earns 20.00, add 15.00 by 2027-04-05
+at risk: []
 settled: true
 true: the new claim can't be dated before claim 1
 END
