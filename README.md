@@ -153,7 +153,7 @@ deadline is applied to the new claim only, so a past claim that was made too lat
   runs.
 
 Generated histories are compared with a separate model. They vary the scheme and the warning period,
-and include claims that were made by hand or never sent. test/large.py makes three claims on 200,000
+and include claims that were made by hand or never sent. test/large.py makes claims on 200,000
 gifts, and test/caller.sh uses the library from another project.
 
 **Checked as it runs:** each value's own limits, such as that an amount isn't negative, that

@@ -122,7 +122,30 @@ fn oldest_first(records: Records) -> List<Gift> {
   records.gifts.sorted_by(each => "{each.date} {each.id}")
 }
 
-type Expected { additions: Lines = [], repayments: Lines = [], expiring: Lines = [] }
+// What `qualified` would lose if the donors of `listed` declared all their gifts in those tax
+// years.
+fn losses_of(records: Records, qualified: [Gift], listed: [Gift], today: Str) -> Lines {
+  scheme = records.scheme
+  var would_qualify = List<Gift>()
+  for given in oldest_first(records) {
+    is_supposed = listed.any(
+      other => other.donor == given.donor and year_of(scheme, other) == year_of(scheme, given)
+    )
+    is_covered = is_supposed or is_declared(records, given, today)
+    if is_covered and is_sound(records, given, would_qualify, today) { would_qualify.push(given) }
+  }
+
+  qualified
+    .filter(given => top_up_of(records, given) > 0 and not would_qualify.has(given))
+    .map(given => (given.id, top_up_of(records, given)))
+}
+
+type Expected {
+  additions: Lines = [],
+  repayments: Lines = [],
+  expiring: Lines = [],
+  at_risk: Lines = [],
+}
 
 // Updates `bank`, which has what the charity holds for each gift.
 fn expected_on(
@@ -131,7 +154,7 @@ fn expected_on(
   today: Str,
   warning_days: Int,
 ) -> Expected {
-  var expected = Expected {}, qualified = List<Gift>()
+  var expected = Expected {}, qualified = List<Gift>(), listed = List<Gift>()
   for given in oldest_first(records) {
     could_qualify = is_sound(records, given, qualified, today)
     qualifies = could_qualify and is_declared(records, given, today)
@@ -149,6 +172,7 @@ fn expected_on(
     at_stake = top_up_of(records, given) - balance
     if could_qualify and at_stake > 0 and days_after(today, warning_days) >= deadline {
       expected.expiring.push((given.id, at_stake))
+      if not qualifies { listed.push(given) }
     }
 
     if balance < due {
@@ -157,6 +181,7 @@ fn expected_on(
     }
   }
 
+  expected.at_risk = losses_of(records, qualified, listed, today)
   expected
 }
 
@@ -249,6 +274,7 @@ fn History.preview(self) -> (Claim, Map<Text, Int>) {
     additions: lines_of(review.next_claim.additions),
     repayments: lines_of(review.next_claim.repayments),
     expiring: review.expiring.map(warning => (warning.gift.id, warning.at_stake.units)),
+    at_risk: review.at_risk.map(risk => (risk.gift.id, risk.top_up.units)),
   }
 
   (review.next_claim, bank)

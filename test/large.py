@@ -1,5 +1,5 @@
 #!/usr/bin/env python3
-"""Runs the built program, $PROGRAM, through three claims on far more gifts than a station has."""
+"""Runs the built program, $PROGRAM, through several claims on far more gifts than a station has."""
 import json
 import os
 import subprocess
@@ -13,7 +13,7 @@ def record(date):
     command = [os.environ["PROGRAM"], "records", "claims", "--on", date, "--record", "--json"]
     done = subprocess.run(command, stdout=subprocess.PIPE, check=True)
     review = json.loads(done.stdout, parse_float=Decimal)
-    return review["added"], review["repaid"], len(review["expiring"])
+    return review["added"], review["repaid"], len(review["expiring"]), len(review["at_risk"])
 
 
 def save(name, value):
@@ -44,14 +44,26 @@ records = {
 half = GIFTS // 2
 save("records", records)
 save("claims", [])
-assert record("2025-01-01") == (half * 10, 0, 0)
+assert record("2025-01-01") == (half * 10, 0, 0, 0)
 
 # The odd donors backdate declarations. Refunds put the even donors' benefits over the limit.
 records["declarations"] += [declaration(donor) for donor in range(1, DONORS, 2)]
 records["refunds"] = [{"gift": f"G{n}", "amount": 1} for n in range(0, GIFTS, 2)]
 save("records", records)
-assert record("2026-12-01") == (half * 10, half * 10, half)
-assert record("2026-12-02") == (0, 0, 0)
+assert record("2026-12-01") == (half * 10, half * 10, half, 0)
+assert record("2026-12-02") == (0, 0, 0, 0)
 
 with open("claims") as file:
     assert [claim["number"] for claim in json.load(file)] == [1, 2]
+
+# Each donor now has five declared gifts that fill the yearly limit, and five earlier ones.
+records["scheme"]["periods"][0]["yearly_benefit_limit"] = 50
+records["refunds"] = []
+for n, gift in enumerate(records["gifts"]):
+    gift["date"] = "2022-02-15" if n < half else "2022-08-15"
+records["declarations"] = [
+    {**declaration(donor), "covers_from": "2022-07-01"} for donor in range(DONORS)
+]
+save("records", records)
+save("claims", [])
+assert record("2026-12-01") == (half * 10, 0, GIFTS, half)
