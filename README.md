@@ -136,6 +136,9 @@ pub fn make_claim(records: Records, edit past: List<Claim>, today: Date) {
 - A gift is listed as about to become too old just when its deadline is within the warning period,
   and either it qualifies and past claims left some of its top-up unclaimed, or it would earn a
   top-up and lacks only a valid declaration.
+- The gifts at risk are just those that would earn less if the listed donors declared all their gifts
+  in those tax years, and nothing else changed. Each is there once, in order of date and then of id,
+  with all that it earns now. No warning changes what's added or repaid for any gift.
 
 **Proved** of the command: it changes no file without `--record`, and `prepare` gets the date and
 the warning period from its options, with or without `--record`.
@@ -145,16 +148,19 @@ tell whether the records are true, or whether the latest claim is missing from t
 deadline is applied to the new claim only, so a past claim that was made too late isn't repaid.
 
 **Only tested:**
-- Which fault a refusal names, the notes on a claim's lines, the order of the lines and the
-  warnings, and that a gift has at most one line and one warning.
+- Which fault a refusal names, the notes on a claim's lines, the order of the lines and of the
+  gifts about to become too old, and that a gift is at most once in each of those lists.
 - Reading the options and the files, including the refusal of a misspelled or missing field.
-- The printed report and JSON, and the exit codes.
+- The printed report and JSON, including that each Amount is the gift less its refunds, and the exit
+  codes.
 - That `--record` saves the printed claim, whole or not at all, through crashes and simultaneous
   runs.
 
 Generated histories are compared with a separate model. They vary the scheme and the warning period,
-and include claims that were made by hand or never sent. test/large.py makes claims on 200,000
-gifts, and test/caller.sh uses the library from another project.
+and include claims that were made by hand or never sent. On drawn gifts, a test also adds the
+declarations that the report asks for, and compares what's lost with what it showed at risk.
+test/large.py makes claims on 200,000 gifts, and test/caller.sh uses the library from another
+project.
 
 **Checked as it runs:** each value's own limits, such as that an amount isn't negative, that
 periods are in order, and that a declaration or a cancellation has a name. Beyond nine trillion, an

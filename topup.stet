@@ -10,7 +10,7 @@ import ./src/entries { Totals, total_for }
 import ./src/gifts { ids_of, is_oldest_first, is_right, retest }
 import ./src/money { safe_total }
 import ./src/problems
-import ./src/risks { gifts_at_risk }
+import ./src/risks { follows_declaring, gifts_at_risk, losses }
 import ./src/scheme { is_in_time }
 
 // The types that a caller builds or reads.
@@ -176,6 +176,18 @@ pub fn prepare(
     }
   }
 
+  // Whatever forms bring it about, the listed donors' declaring costs just the gifts shown at risk.
+  claim if succeeds {
+    asked_for = result.expiring
+      .filter(warning => warning.verdict is :undeclared | :canceled)
+      .map(warning => warning.gift)
+    every after: List<Finding>, later: Records {
+      if follows_declaring(after, later, result.findings, records, asked_for, today) {
+        result.at_risk == losses(result.findings, after)
+      }
+    }
+  }
+
   findings = retest(records, today)
   next = next_claim(findings, past, today)
   proof no_form_is_anonymous(records.declarations)
@@ -194,7 +206,7 @@ pub fn prepare(
   Review {
     added: total_of(next.additions),
     repaid: total_of(next.repayments),
-    at_risk: gifts_at_risk(findings, needing_declarations(expiring), records.scheme),
+    at_risk: gifts_at_risk(findings, needing_declarations(expiring), records, proof_only(today)),
     expiring,
     next_claim: next,
     findings,
@@ -216,7 +228,9 @@ fn warning_for(finding: Finding, addition: Amount, today: Date, days: Int) -> Ex
 }
 
 fn needing_declarations(expiring: [Expiring]) -> List<Gift> {
-  expiring.filter(warning => warning.verdict is not :qualifies).map(warning => warning.gift)
+  expiring
+    .filter(warning => warning.verdict is :undeclared | :canceled)
+    .map(warning => warning.gift)
 }
 
 fn total_of(lines: [Entry]) -> Amount {

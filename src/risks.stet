@@ -1,5 +1,7 @@
 // Finds the gifts that a late declaration would push over their donor's yearly limit.
-import ./gifts { Finding, Gift }
+import time { Date }
+import ./declarations { is_anonymous, is_covered, no_form_is_anonymous }
+import ./gifts { Finding, Gift, Records, benefits_had, is_right }
 import ./money { Amount, Money }
 import ./scheme { Scheme }
 
@@ -9,12 +11,97 @@ pub data AtRisk { gift: Gift, top_up: Amount }
 
 const largest_amount: Amount = Money.units(Int.max_value())
 
+spec fn is_asked(donor: Text, year: Int, asked_for: [Gift], scheme: Scheme) -> Bool {
+  any gift in asked_for { gift.donor == donor and scheme.tax_year(gift.date) == year }
+}
+
+// Whether `after` is what would be found if the donor of each gift in `asked_for` declared for the
+// whole of its tax year, and nothing else changed. Nobody can declare for a gift that has no donor.
+pub spec fn follows_declaring(
+  after: [Finding],
+  later: Records,
+  findings: [Finding],
+  records: Records,
+  asked_for: [Gift],
+  today: Date,
+) -> Bool {
+  later.scheme == records.scheme
+    and later.refunds == records.refunds
+    and later.benefits == records.benefits
+    and after.size == findings.size
+    and every at, finding in findings {
+      Gift { donor, date, .. } = finding.gift
+      is_added = is_asked(donor, records.scheme.tax_year(date), asked_for, records.scheme)
+        and not is_anonymous(donor)
+      after[at].gift == finding.gift
+        and is_right(after[at], after[..at], later, today)
+        and is_covered(later.declarations, later.cancellations, donor, date, today)
+          == (is_added
+            or is_covered(records.declarations, records.cancellations, donor, date, today))
+    }
+}
+
+// Each gift that earns less in `after`, with all that it earned before.
+pub spec fn losses(before: [Finding], after: [Finding]) -> [AtRisk] {
+  last = before.last() else return []
+  earlier = losses(before[..before.size - 1], after)
+  if after.get(before.size - 1) is some(then) and then.earned() < last.earned() {
+    earlier + [AtRisk { gift: last.gift, top_up: last.earned() }]
+  } else {
+    earlier
+  }
+}
+
 // Shares out the yearly limit again, as if the donor of each gift in `asked_for` had declared for
 // the whole of its tax year.
-pub fn gifts_at_risk(findings: [Finding], asked_for: [Gift], scheme: Scheme) -> List<AtRisk> {
+pub fn gifts_at_risk(
+  findings: [Finding],
+  asked_for: [Gift],
+  records: Records,
+  today: ProofOnly<Date>,
+) -> List<AtRisk> {
+  proved require every at, finding in findings { is_right(finding, findings[..at], records, today) }
+  claim every after: List<Finding>, later: Records {
+    if follows_declaring(after, later, findings, records, asked_for, today) {
+      result == losses(findings, after)
+    }
+  }
+
+  scheme = records.scheme
   var used = Map<(Text, Int), Amount>(), at_risk = List<AtRisk>()
   for gift in asked_for { used[(gift.donor, scheme.tax_year(gift.date))] = 0 }
-  for finding in findings {
+  for at, finding in findings {
+    invariant every donor: Text, year: Int {
+      used.has((donor, year)) == is_asked(donor, year, asked_for, scheme)
+    }
+
+    // `used` follows the years that are asked for, and the other years go as they did before.
+    invariant every after: List<Finding>, later: Records, donor: Text, year: Int {
+      if follows_declaring(after, later, findings, records, asked_for, today)
+          and not is_anonymous(donor) {
+        had = benefits_had(after[..at], scheme, donor, year)
+        if used.get((donor, year)) is some(total) {
+          total.units == min(had, Int.max_value())
+        } else {
+          had == benefits_had(findings[..at], scheme, donor, year)
+        }
+      }
+    }
+
+    invariant every after: List<Finding>, later: Records {
+      if follows_declaring(after, later, findings, records, asked_for, today) {
+        at_risk == losses(findings[..at], after)
+      }
+    }
+
+    prove every after: List<Finding>, later: Records {
+      if follows_declaring(after, later, findings, records, asked_for, today) {
+        is_rejudged(after, findings, at, asked_for, scheme)
+      }
+    } by {
+      declaring_changes_little(after, later, findings, records, asked_for, today, at)
+    }
+
     Finding { gift, benefits, verdict, .. } = finding
     match verdict {
       :not_yet_given | :nothing_given | :refunded | :over_gift_limit => continue
@@ -34,4 +121,51 @@ pub fn gifts_at_risk(findings: [Finding], asked_for: [Gift], scheme: Scheme) -> 
   }
 
   at_risk
+}
+
+// How declaring bears on the gift at `at`: only the cover and the room left in the year can change.
+spec fn is_rejudged(
+  after: [Finding],
+  findings: [Finding],
+  at: Int,
+  asked_for: [Gift],
+  scheme: Scheme,
+) -> Bool {
+  now = findings.get(at) else return false
+  then = after.get(at) else return false
+  period = scheme.period_on(now.gift.date) else return false
+  (donor, year) = (now.gift.donor, scheme.tax_year(now.gift.date))
+  had = benefits_had(after[..at], scheme, donor, year)
+  fits_year = if period.yearly_benefit_limit is some(limit) {
+    now.benefits == 0 or had + now.benefits.units <= limit.units
+  }
+
+  then.gift == now.gift
+    and then.benefits == now.benefits
+    and then.top_up == now.top_up
+    and if is_anonymous(donor) {
+      now.verdict is not :qualifies
+    } else if is_asked(donor, year, asked_for, scheme) {
+      (then.verdict is :qualifies)
+        == (fits_year and now.verdict is :over_yearly_limit | :undeclared | :canceled | :qualifies)
+    } else if had == benefits_had(findings[..at], scheme, donor, year) {
+      (then.verdict is :qualifies) == (now.verdict is :qualifies)
+    }
+}
+
+proof fn declaring_changes_little(
+  after: [Finding],
+  later: Records,
+  findings: [Finding],
+  records: Records,
+  asked_for: [Gift],
+  today: Date,
+  at: Int,
+) {
+  require 0 <= at < findings.size
+  require is_right(findings[at], findings[..at], records, today)
+  require follows_declaring(after, later, findings, records, asked_for, today)
+  claim is_rejudged(after, findings, at, asked_for, records.scheme)
+
+  no_form_is_anonymous(records.declarations)
 }
