@@ -36,8 +36,8 @@ G2    Bryn   2022-12-24  200.00     50.00  needs a declaration and a claim by 20
 In every table, Amount is the gift less all its refunds. In the JSON, a gift's `amount` is the whole
 gift.
 
-That command changes nothing. When you send the claim, add `--record`, which appends it to the claims
-file so that it isn't made again:
+That command changes nothing. When you send the claim, add `--record`, which appends it to the
+claims file so that it isn't made again:
 
     cp example/claims.json tmp/claims.json
     tmp/main example/records.json tmp/claims.json --on 2027-01-09 --record
@@ -68,9 +68,9 @@ G2    Ann    2022-09-01  50000.00  12500.00  over the yearly limit if earlier gi
 ```
 
 The warning takes each donor and tax year that has a gift listed as needing a declaration, or a new
-one. It supposes that valid declarations cover **all** of that donor's gifts in that tax year. A gift
-is at risk if it earns a top-up now and would then be over the yearly limit, whether or not it has
-been claimed. The amount at risk is all that it earns now.
+one. It supposes that valid declarations cover **all** of that donor's gifts in that tax year. A
+gift is at risk if it earns a top-up now and would then be over the yearly limit, whether or not it
+has been claimed. The amount at risk is all that it earns now.
 
 **Declaring only some of the gifts can come out differently:** a gift that's shown may be safe, and
 one that isn't shown may lose its top-up. Nor is there a warning about any other tax year, such as
@@ -136,9 +136,9 @@ pub fn make_claim(records: Records, edit past: List<Claim>, today: Date) {
 - A gift is listed as about to become too old just when its deadline is within the warning period,
   and either it qualifies and past claims left some of its top-up unclaimed, or it would earn a
   top-up and lacks only a valid declaration.
-- The gifts at risk are just those that would earn less if the listed donors declared all their gifts
-  in those tax years, and nothing else changed. Each is there once, in order of date and then of id,
-  with all that it earns now. No warning changes what's added or repaid for any gift.
+- The gifts at risk are just those that would earn less if the listed donors declared all their
+  gifts in those tax years, and nothing else changed. Each is there once, in order of date and then
+  of id, with all that it earns now. No warning changes what's added or repaid for any gift.
 
 **Proved** of the command: it changes no file without `--record`, and `prepare` gets the date and
 the warning period from its options, with or without `--record`.
