@@ -16,6 +16,11 @@ None.
 8. The gifts shown at risk are just those that would lose their top-up if the listed donors declared
    all their gifts in those tax years.
 9. A warning never changes what is claimed or repaid.
+10. A dropped line, which is one that was rejected or is in a withdrawn claim, counts for nothing. We
+    never repay money that we didn't get, and its gift is claimed and warned of as if the line had
+    never been made.
+11. Nothing recorded is ever erased or renumbered.
+12. A disallowed gift is never claimed.
 
 ## Other rules
 - The scheme is shaped like the United Kingdom's Gift Aid, with every figure supplied: a top-up that
@@ -43,19 +48,31 @@ None.
   limit, which may not be the one that applied then.
 - The records don't count the claims, so an old copy of the claims file has gifts claimed again.
 - A gift that fails in several ways is given the first of these reasons: dated in the future, an
-  amount of 0, refunded, over the gift's limit, over the yearly limit, and last its declaration.
+  amount of 0, refunded, disallowed, over the gift's limit, over the yearly limit, and last its
+  declaration.
 - A repayment's note says "partly refunded" only if nothing would be owed without the refunds.
+- An addition's note is "rejected in claim N" if the gift's last addition, outside withdrawn claims,
+  was rejected in claim N. That comes before any other note. A rejected repayment leaves no note.
 - A gift that lacks a declaration is listed as if it alone were declared. So a donor's listed gifts
   may not all fit in the yearly limit together. A deadline after the year 9999 gets no warning.
 - A gift that's refunded in full or over a benefit limit isn't listed as about to become too old.
   That's so even if declaring an earlier gift would rearrange the yearly limit and let it in.
 - An empty claim isn't recorded, and uses no number.
+- A claim that isn't withdrawn holds back the date of later ones, even if all its lines are rejected.
+- A claim with rejected gifts can still be withdrawn, and keeps its list. A withdrawn claim can't
+  have gifts rejected. The date of a withdrawal or a rejection isn't compared with any other.
+- Only the files as they'd be after a withdrawal or a rejection have to be sound, so withdrawing a
+  claim that repaid too much mends them. Repayments are set against all of a gift's additions that
+  stand, even later ones.
+- Giving `--withdraw` or `--reject` twice is a wrong option, like giving both.
 - Donors and gift ids are matched exactly, including case. A declaration or a cancellation whose
   donor is blank is refused.
 - A declaration from someone with no gift is accepted. So a misspelled name leaves gifts unclaimed,
   or has them repaid, and an unclaimed one is only listed near its deadline or by `--explain`.
 - Nothing is prepared if two gifts share an id; a gift is older than the first period or is refunded
-  beyond its amount; a refund, benefit or past claim names an unknown gift; a cancellation names
-  someone with no gift or declaration; or past claims aren't numbered 1, 2, 3 and so on, repay more
-  than they claimed for a gift, or are dated after the new claim. So a gift that was ever claimed has
-  to stay in the records. If it was entered by mistake, set its amount to 0.
+  beyond its amount; a refund, benefit, entry in `disallowed` or line of a past claim, even a dropped
+  one, names an unknown gift; a cancellation names someone with no gift or declaration; past claims
+  aren't numbered 1, 2, 3 and so on, or, without their dropped lines, repay more than they claimed
+  for a gift; a claim that isn't withdrawn is dated after the new one; or a claim's `rejected` names
+  a gift twice, or one that has no line in it. So a gift that was ever claimed has to stay in the
+  records. If it was entered by mistake, set its amount to 0.
