@@ -27,6 +27,7 @@ pub type TaxRate = scheme.TaxRate
 pub type Share = scheme.Share
 pub type Records = gifts.Records
 pub type Gift = gifts.Gift
+pub type Disallowance = gifts.Disallowance
 pub type Finding = gifts.Finding
 pub type Verdict = gifts.Verdict
 pub type Declaration = declarations.Declaration
@@ -57,6 +58,7 @@ pub Review is Json
 spec fn may_be_claimed(gift: Gift, records: Records, today: Date) -> Bool {
   gift.date <= today
     and not is_anonymous(gift.donor)
+    and not records.disallows(gift.id)
     and is_in_time(records.scheme, gift.date, today)
     and is_covered(records.declarations, records.cancellations, gift.donor, gift.date, today)
     and total_for(records.refunds, gift.id) < gift.amount.units
@@ -168,6 +170,7 @@ pub fn prepare(
   claim if succeeds {
     every finding in result.findings {
       if finding.gift.date <= today
+          and not records.disallows(finding.gift.id)
           and total_for(records.benefits, finding.gift.id) == 0
           and finding.top_up.units > held(past, finding.gift.id)
           and is_nearly_too_old(finding, today, warning_days) {
@@ -220,7 +223,8 @@ fn warning_for(finding: Finding, addition: Amount, today: Date, days: Int) -> Ex
   at_stake: Amount = match finding.verdict {
     :qualifies => addition
     :undeclared | :canceled => finding.top_up
-    :not_yet_given | :nothing_given | :refunded | :over_gift_limit | :over_yearly_limit => 0
+    :not_yet_given | :nothing_given | :refunded | :disallowed => 0
+    :over_gift_limit | :over_yearly_limit => 0
   }
 
   if at_stake == 0 { return none }

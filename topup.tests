@@ -1,5 +1,5 @@
 import ./src/money { Money }
-import ./src/samples { cancellation, day, declaration, entry, gift, records_of }
+import ./src/samples { cancellation, day, declaration, entry, gift, records_of, ruling }
 
 fn warnings(records: Records, past: [Claim], today: Str, days: Size = 90) -> List<Text> {
   prepare(records, past, day(today), days).expiring.map(
@@ -134,4 +134,17 @@ test "benefits that would only be too large once declared don't stop the claim" 
   records.scheme.periods.push(later)
   expect prepare(records, [], day("2025-04-01")).added == 1
   expect risks(records) == ["c 1.00"]
+}
+
+test "a disallowed gift is in neither warning, and puts no other at risk" {
+  var records = late_signer(
+    [gift("a", "2020-05-01", 10_000), gift("b", "2020-06-01", 4), gift("c", "2020-08-01", 10_000)],
+    [entry("a", 300), entry("c", 300)],
+  )
+  expect warnings(records, [], "2025-04-01").size == 3 and risks(records) == ["c 2500.00"]
+  id = each("a", "c")
+  records.disallowed = [ruling(id)]
+  listed = warnings(records, [], "2025-04-01")
+  expect listed.size == 2 and not listed.any(line => line.starts_with(id))
+  expect risks(records).is_empty()
 }

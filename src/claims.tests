@@ -1,6 +1,6 @@
 import ./gifts { Records, retest }
 import ./money { Money }
-import ./samples { cancellation, day, declaration, entry, gift, records_of }
+import ./samples { cancellation, day, declaration, entry, gift, records_of, ruling }
 import ./scheme { TaxRate }
 
 type Charity { records: Records, past: List<Claim> = [] }
@@ -63,6 +63,15 @@ test "the deadline stops additions, and not repayments" {
   expect prompt.file("2030-01-01") == ""
   prompt.records.refunds.push(entry("a", 100))
   expect prompt.file("2031-01-01") == "a -25.00 refunded"
+}
+
+test "a disallowed gift is repaid once, even after its deadline" {
+  var station = charity()
+  _ = station.file("2021-01-01")
+  station.records.disallowed.push(ruling("a"))
+  date = each("2022-01-01", "2030-01-01")
+  expect station.file(date) == "a -25.00 disallowed by the tax office"
+  expect station.file(date) == ""
 }
 
 test "mistakes in past claims are put right" {

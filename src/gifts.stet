@@ -10,6 +10,9 @@ import ./scheme { Period, Scheme, is_in_force, is_in_time, is_top_up, is_within_
 
 pub data Gift { id: Text, donor: Text, date: Date, amount: Amount }
 
+// The tax office's ruling that a gift can never be claimed. `note` is only for people to read.
+pub data Disallowance { gift: Text, note: Text? = none }
+
 // All that the charity knows. The lists may be in any order.
 pub data Records {
   scheme: Scheme,
@@ -18,6 +21,7 @@ pub data Records {
   cancellations: List<Cancellation> = [],
   refunds: List<Entry> = [],
   benefits: List<Entry> = [],  // the value of what was given in thanks
+  disallowed: List<Disallowance> = [],
 }
 
 pub Records is Json
@@ -41,11 +45,18 @@ spec fn cancels_only_donors(records: Records) -> Bool {
   }
 }
 
+pub spec fn Records.disallows(self, gift: Text) -> Bool {
+  any ruling in @disallowed { ruling.gift == gift }
+}
+
 // Whether the records agree with themselves.
 pub spec fn Records.are_sound(self) -> Bool {
   are_distinct(@gifts)
     and name_only(@refunds, @gifts)
     and name_only(@benefits, @gifts)
+    and (every ruling in @disallowed {
+      any gift in @gifts { gift.id == ruling.gift }
+    })
     and cancels_only_donors(self)
     and every gift in @gifts {
       total_for(@refunds, gift.id) <= gift.amount.units
@@ -61,6 +72,7 @@ pub table Verdict   | words: Str {
   not_yet_given     | "dated in the future"
   nothing_given     | "nothing was given"
   refunded          | "refunded"
+  disallowed        | "disallowed by the tax office"
   over_gift_limit   | "benefits over the limit for the gift"
   over_yearly_limit | "benefits over the yearly limit"
   undeclared        | "no declaration"
@@ -133,15 +145,17 @@ spec fn has_right_verdict(
     benefits == 0 or had + benefits.units <= limit.units
   }
 
-  is_eligible = is_given and kept > 0 and fits_band and fits_year
+  is_allowed = is_given and kept > 0 and not records.disallows(gift.id)
+  is_eligible = is_allowed and fits_band and fits_year
   was_signed = is_covered(declarations, [], gift.donor, gift.date, today)
   is_declared = is_covered(declarations, cancellations, gift.donor, gift.date, today)
   match finding.verdict {
     :not_yet_given => not is_given
     :nothing_given => is_given and gift.amount == 0
     :refunded => is_given and gift.amount > 0 and kept == 0
-    :over_gift_limit => is_given and kept > 0 and not fits_band
-    :over_yearly_limit => is_given and kept > 0 and fits_band and not fits_year
+    :disallowed => is_given and kept > 0 and records.disallows(gift.id)
+    :over_gift_limit => is_allowed and not fits_band
+    :over_yearly_limit => is_allowed and fits_band and not fits_year
     :undeclared => is_eligible and not was_signed and not is_declared
     :canceled => is_eligible and was_signed and not is_declared
     :qualifies => is_eligible and is_declared
@@ -185,6 +199,7 @@ pub fn retest(records: Records, today: Date) -> List<Finding> {
   ids = distinct_ids(in_order)
   refunds = Totals(records.refunds, ids)
   benefit_totals = Totals(records.benefits, ids)
+  disallowed = disallowed_ids(records.disallowed, ids)
   register = Register(records.declarations, records.cancellations)
   var findings = List<Finding>(), yearly = YearlyBenefits { totals: Map() }
   for at, gift in in_order {
@@ -210,6 +225,7 @@ pub fn retest(records: Records, today: Date) -> List<Finding> {
       is_given: gift.date <= today,
       has_amount: gift.amount > 0,
       is_kept: kept > 0,
+      is_allowed: not disallowed.has(gift.id),
       fits_band: period.allows_benefits(kept, benefits),
       fits_year: period.has_room(so_far, benefits),
       cover: register.cover(gift.donor, gift.date, today),
@@ -252,18 +268,20 @@ table verdict_for(
   is_given: Bool,
   has_amount: Bool,
   is_kept: Bool,
+  is_allowed: Bool,
   fits_band: Bool,
   fits_year: Bool,
   cover: Cover,
 ) -> Verdict {
-  false | _     | _     | _     | _     | _           => :not_yet_given
-  _     | false | _     | _     | _     | _           => :nothing_given
-  _     | _     | false | _     | _     | _           => :refunded
-  _     | _     | _     | false | _     | _           => :over_gift_limit
-  _     | _     | _     | _     | false | _           => :over_yearly_limit
-  _     | _     | _     | _     | _     | :undeclared => :undeclared
-  _     | _     | _     | _     | _     | :canceled   => :canceled
-  _     | _     | _     | _     | _     | :covered    => :qualifies
+  false | _     | _     | _     | _     | _     | _           => :not_yet_given
+  _     | false | _     | _     | _     | _     | _           => :nothing_given
+  _     | _     | false | _     | _     | _     | _           => :refunded
+  _     | _     | _     | false | _     | _     | _           => :disallowed
+  _     | _     | _     | _     | false | _     | _           => :over_gift_limit
+  _     | _     | _     | _     | _     | false | _           => :over_yearly_limit
+  _     | _     | _     | _     | _     | _     | :undeclared => :undeclared
+  _     | _     | _     | _     | _     | _     | :canceled   => :canceled
+  _     | _     | _     | _     | _     | _     | :covered    => :qualifies
 }
 
 // The benefits of the gifts that have qualified so far, by donor and tax year.
@@ -280,6 +298,15 @@ fn check_cancellations(records: Records) {
   for notice in records.cancellations {
     if not donors.has(notice.donor) { fail Problem.unknown_donor(notice.donor) }
   }
+}
+
+// A ruling under a mistyped id would leave its gift being claimed.
+fn disallowed_ids(rulings: [Disallowance], known: Set<Text>) -> Set<Text> {
+  for ruling in rulings {
+    if not known.has(ruling.gift) { fail Problem.unknown_disallowed(ruling.gift) }
+  }
+
+  Set.of(rulings.map(ruling => ruling.gift))
 }
 
 fn distinct_ids(gifts: [Gift]) -> Set<Text> {

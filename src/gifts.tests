@@ -1,5 +1,5 @@
 import ./money { Money }
-import ./samples { cancellation, day, declaration, entry, gift, records_of }
+import ./samples { cancellation, day, declaration, entry, gift, records_of, ruling }
 
 fn findings_of(records: Records) -> List<Finding> { retest(records, day("2025-01-01")) }
 
@@ -121,4 +121,29 @@ test "a cancellation has to name someone with a gift or a declaration" {
   expect verdicts(records) == [:undeclared]
   records.cancellations.push(cancellation("Ann", "2021-01-01", "2020-01-01"))
   expect verdicts(records) fails Problem.unknown_donor("Ann")
+}
+
+test "being disallowed ranks straight after being refunded" {
+  var records = records_of([
+    gift("nothing", "2020-01-01", 0),
+    gift("refunded", "2020-01-02", 100),
+    gift("dinner", "2020-01-03", 100),
+    gift("cruise", "2020-01-04", 20_000),
+    gift("unsigned", "2020-01-05", 100, donor: "bob"),
+    gift("pledge", "2025-01-02", 100),
+  ])
+  records.refunds = [entry("refunded", 100)]
+  records.benefits = [entry("dinner", 30), entry("cruise", 600)]
+  records.disallowed = records.gifts.map(given => ruling(given.id))
+  expect verdicts(records)
+    == [:nothing_given, :refunded, :disallowed, :disallowed, :disallowed, :not_yet_given]
+}
+
+test "a disallowed gift uses none of the yearly limit, and may be named twice" {
+  var records = records_of([gift("a", "2020-05-01", 10_000), gift("b", "2020-07-01", 10_000)])
+  records.benefits = [entry("a", 300), entry("b", 300)]
+  records.disallowed = [ruling("a"), ruling("a")]
+  expect verdicts(records) == [:disallowed, :qualifies]
+  records.disallowed.push(ruling("B"))
+  expect verdicts(records) fails Problem.unknown_disallowed("B")
 }

@@ -187,6 +187,16 @@ test "a gift that has no donor is accepted, and isn't claimed" with scenarios {
   })
 }
 
+test "a disallowed gift isn't claimed, and the report and the JSON say why" with scenarios {
+  with_example(() => {
+    edit_records(`"refunds"`, `"disallowed": [{ "gift": "G6", "note": "a company's" }], "refunds"`)
+    printed = run_command("{preview} --explain").stdout
+    expect printed.contains("Added 20.00, repaid 65.00: 45.00 to pay.\n")
+    expect printed.ends_with("2026-11-30   25.50    0.00  disallowed by the tax office\n")
+    expect run_command("{preview} --json").stdout.contains(`"verdict": "disallowed"`)
+  })
+}
+
 test "each fault in the records is named" with scenarios {
   with_example(() => {
     (from, to, message) = each(
@@ -199,6 +209,11 @@ test "each fault in the records is named" with scenarios {
         `"Dev", "received"`,
         `"dev", "received"`,
         "a cancellation names dev, who has no gift or declaration",
+      ),
+      (
+        `"refunds": [`,
+        `"disallowed": [{ "gift": "G7" }], "refunds": [`,
+        "gift G7 is disallowed, but isn't among the gifts",
       ),
       ("2022-08-14", "2019-04-05", "gift G1 was given before the scheme's first period"),
       (

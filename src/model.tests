@@ -7,7 +7,7 @@ import ./entries { Entry }
 import ./gifts { Gift, Records }
 import ./money { Amount, Money }
 import ./problems { Problem }
-import ./samples { cancellation, day, declaration, entry, gift, sample_scheme }
+import ./samples { cancellation, day, declaration, entry, gift, ruling, sample_scheme }
 import ./scheme { Band, Period, Scheme, Share, TaxRate, YearEnd }
 
 // Few values, on either side of each boundary, so that steps often meet.
@@ -25,6 +25,7 @@ type Step =
   | cancel(Donor, received: When, from: Choice)
   | thank(gift: Choice, value: Choice)
   | refund(gift: Choice, amount: Choice)
+  | disallow(gift: Choice)
   | wait
 
 // What the treasurer does after a step.
@@ -99,6 +100,7 @@ fn is_declared(records: Records, given: Gift, today: Str) -> Bool {
 
 // Whether all that the gift could lack is a declaration.
 fn is_sound(records: Records, given: Gift, qualified: [Gift], today: Str) -> Bool {
+  if records.disallowed.any(listed => listed.gift == given.id) { return false }
   kept = kept_of(records, given)
   value = pennies_for(records.benefits, given.id)
   scheme = records.scheme
@@ -202,6 +204,7 @@ fn Records.apply(edit self, step: Step, dates: [Text]) {
       @cancellations.push(cancellation(donor.name, dates[received], dates[from]))
     :thank(which, value) => if @pick(which) is some(id) { @benefits.push(part(id, value)) }
     :refund(which, amount) => if @pick(which) is some(id) { @refunds.push(part(id, amount)) }
+    :disallow(which) => if @pick(which) is some(id) { @disallowed.push(ruling(id)) }
     :wait => {}
   }
 }

@@ -4,6 +4,7 @@
 pub type Problem =
   | duplicate_gift(gift: Text)
   | unknown_gift(gift: Text)
+  | unknown_disallowed(gift: Text)
   | unknown_donor(donor: Text)
   | no_rate(gift: Text)
   | over_refunded(gift: Text)
@@ -18,6 +19,7 @@ pub Problem is Shown {
       :duplicate_gift(gift) => "two gifts have the id {gift}"
       :unknown_gift(gift) =>
         "a refund, benefit or past claim names gift {gift}, which isn't among the gifts"
+      :unknown_disallowed(gift) => "gift {gift} is disallowed, but isn't among the gifts"
       :unknown_donor(donor) => "a cancellation names {donor}, who has no gift or declaration"
       :no_rate(gift) => "gift {gift} was given before the scheme's first period"
       :over_refunded(gift) => "the refunds of gift {gift} come to more than the gift"

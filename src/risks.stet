@@ -28,6 +28,7 @@ pub spec fn follows_declaring(
   later.scheme == records.scheme
     and later.refunds == records.refunds
     and later.benefits == records.benefits
+    and later.disallowed == records.disallowed
     and after.size == findings.size
     and every at, finding in findings {
       Gift { donor, date, .. } = finding.gift
@@ -104,7 +105,7 @@ pub fn gifts_at_risk(
 
     Finding { gift, benefits, verdict, .. } = finding
     match verdict {
-      :not_yet_given | :nothing_given | :refunded | :over_gift_limit => continue
+      :not_yet_given | :nothing_given | :refunded | :disallowed | :over_gift_limit => continue
       // A gift that's over the limit now may fit once an earlier one has been pushed out.
       :over_yearly_limit | :undeclared | :canceled | :qualifies => {}
     }

@@ -2,7 +2,7 @@
 import time { Date }
 import ./declarations { Cancellation, Declaration }
 import ./entries { Entry }
-import ./gifts { Gift, Records }
+import ./gifts { Disallowance, Gift, Records }
 import ./money { Amount }
 import ./scheme { Band, Period, Scheme, YearEnd }
 
@@ -43,6 +43,8 @@ pub fn gift(id: Str, date: Str, amount: Amount, donor: Str = "ann") -> Gift {
 }
 
 pub fn entry(id: Str, amount: Amount) -> Entry { Entry { gift: id, amount } }
+
+pub fn ruling(id: Str) -> Disallowance { Disallowance { gift: id } }
 
 // Ann has declared for all of her gifts, and nobody else has.
 pub fn records_of(take gifts: List<Gift>) -> Records {
