@@ -13,15 +13,30 @@ pub data Claim {
   date: Date,
   additions: List<Entry> = [],
   repayments: List<Entry> = [],
+  withdrawn: Date? = none,  // the date is only for the record
 }
 
 pub Claim is Json { is_saved = true }
 
 pub fn Claim.is_empty(self) -> Bool { @additions.is_empty() and @repayments.is_empty() }
 
+// The gifts whose lines in this claim count for nothing.
+pub fn Claim.dropped_gifts(self) -> Set<Text> {
+  if @withdrawn is none { Set() } else { @gifts() }
+}
+
+// The gifts that have a line in this claim, dropped or not.
+pub fn Claim.gifts(self) -> Set<Text> {
+  Set.of(@additions.map(line => line.gift) + @repayments.map(line => line.gift))
+}
+
 // What the charity holds for a gift after these claims.
 pub spec fn held(claims: [Claim], gift: Text) -> Int {
-  claims.sum(each => total_for(each.additions, gift) - total_for(each.repayments, gift))
+  claims.sum(made => if made.withdrawn is not none {
+    0
+  } else {
+    total_for(made.additions, gift) - total_for(made.repayments, gift)
+  })
 }
 
 pub spec fn total_of_lines(past: [Claim]) -> Int {
@@ -29,7 +44,9 @@ pub spec fn total_of_lines(past: [Claim]) -> Int {
 }
 
 spec fn are_in_sequence(past: [Claim], today: Date) -> Bool {
-  every at, made in past { made.number == at + 1 and made.date <= today }
+  every at, made in past {
+    made.number == at + 1 and (made.withdrawn is not none or made.date <= today)
+  }
 }
 
 // Whether these could be all the claims that were made for these gifts, up to today.
@@ -175,9 +192,10 @@ fn Balances.new(past: [Claim], known: Set<Text>, today: Date) -> Balances {
     }
 
     if made.number != at + 1 { fail Problem.misnumbered(at + 1, made.number) }
-    if made.date > today { fail Problem.later_claim(made.number) }
-    claimed.add(made.additions, known)
-    repaid.add(made.repayments, known)
+    if made.withdrawn is none and made.date > today { fail Problem.later_claim(made.number) }
+    dropped = made.dropped_gifts()
+    claimed.add(made.additions, known, dropped)
+    repaid.add(made.repayments, known, dropped)
   }
 
   Balances { claimed, repaid }

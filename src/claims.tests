@@ -19,6 +19,8 @@ fn Charity.file(edit self, date: Str) -> Text {
   (additions + repayments).join(", ")
 }
 
+fn Charity.preview(take self, date: Str) -> Text { @file(date) }
+
 fn claimed(number: Int, amount: Amount) -> Claim {
   Claim { number, date: day("2021-01-01"), additions: [entry("a", amount)] }
 }
@@ -127,4 +129,36 @@ test "refunds are named just when they took the whole gift, or nothing is owed w
   is_owed_anyway = unrefunded.file("2022-01-01").starts_with("a -")
   took_all = refunded > 0 and kept == 0
   expect lines.contains("refunded") == (is_owed and (took_all or not is_owed_anyway))
+}
+
+fn withdrawn(take made: Claim) -> Claim { Claim { ..made, withdrawn: day("2021-02-01") } }
+
+test "a withdrawn claim's gift is claimed as if for the first time, while it's in time" {
+  var station = Charity { ..charity(), past: [withdrawn(claimed(1, 25))] }
+  expect station.preview("2025-04-06") == ""
+  expect station.file("2025-04-05") == "a +25.00 first claim"
+  expect station.past[1].number == 2 and station.file("2025-04-05") == ""
+}
+
+test "a withdrawn addition is never repaid, and a withdrawn repayment is made again" {
+  var station = charity()
+  _ = station.file("2021-01-01")
+  station.records.refunds.push(entry("a", 100))
+  expect Charity { ..station, past: station.past.map(withdrawn) }.preview("2021-03-01") == ""
+  expect station.file("2021-02-01") == "a -25.00 refunded"
+  station.past[1] = withdrawn(station.past[1])
+  expect station.file("2021-03-01") == "a -25.00 refunded"
+  station.past[0] = withdrawn(station.past[0])
+  expect station.file("2021-03-01") fails Problem.over_repaid("a")
+}
+
+test "a withdrawn claim's date and amounts don't matter, but its number and its gifts do" {
+  most = Money.units(Int.max_value())
+  var station = Charity { ..charity(), past: [claimed(1, 20), withdrawn(claimed(2, most))] }
+  station.past[1].date = day("9999-12-31")
+  expect station.preview("2021-01-01") == "a +5.00 too little was claimed"
+  station.past[1].repayments.push(entry("gone", 1))
+  expect station.preview("2021-01-01") fails Problem.unknown_gift("gone")
+  station.past[1].number = 1
+  expect station.preview("2021-01-01") fails Problem.misnumbered(2, 1)
 }

@@ -32,26 +32,32 @@ pub fn Totals.new(entries: [Entry], known: Set<Text>) -> Totals {
       and every gift: Text { total_for(entries, gift) <= Int.max_value() })
 
   var totals = Totals { by_gift: Map() }
-  totals.add(entries, known)
+  totals.add(entries, known, skipped: Set())
   totals
 }
 
-// Fails if an entry's gift isn't among `known`, since a mistyped id would hide its amount.
-pub fn Totals.add(edit self, entries: [Entry], known: Set<Text>) {
+// Adds the entries, but for those of the gifts in `skipped`. Fails if any entry's gift isn't among
+// `known`, since a mistyped id would hide its amount.
+pub fn Totals.add(edit self, entries: [Entry], known: Set<Text>, skipped: Set<Text>) {
   claim if succeeds {
     every gift: Text {
-      @of(gift).units == (old self).of(gift).units + total_for(entries, gift)
+      @of(gift).units == (old self).of(gift).units + total_unless(skipped, entries, gift)
     }
   }
 
   claim succeeds
     == (are_known(entries, known) and every gift: Text {
-      (old self).of(gift).units + total_for(entries, gift) <= Int.max_value()
+      (old self).of(gift).units + total_unless(skipped, entries, gift) <= Int.max_value()
     })
 
   for entry in entries {
     if not known.has(entry.gift) { fail Problem.unknown_gift(entry.gift) }
+    if skipped.has(entry.gift) { continue }
     sum = @of(entry.gift).checked_add(entry.amount) else fail Problem.too_large(entry.gift)
     @by_gift[entry.gift] = sum
   }
+}
+
+spec fn total_unless(skipped: Set<Text>, entries: [Entry], gift: Text) -> Int {
+  if skipped.has(gift) { 0 } else { total_for(entries, gift) }
 }
