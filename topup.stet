@@ -35,6 +35,7 @@ pub type Cancellation = declarations.Cancellation
 pub type Signer = declarations.Signer
 pub type Entry = entries.Entry
 pub type Claim = claims.Claim
+pub type Rejection = claims.Rejection
 pub type AtRisk = risks.AtRisk
 pub type Problem = problems.Problem
 

@@ -7,32 +7,74 @@ import ./gifts { Finding, Gift, has_distinct_ids, ids_of, name_only }
 import ./money { Amount, safe_total }
 import ./problems { Problem }
 
-// Claims are numbered from 1. Each entry's amount is a top-up, and not the gift's own amount.
+// The tax office turned down a claim's lines for this gift.
+pub data Rejection { gift: Text, on: Date }
+
+// Claims are numbered from 1. Each entry's amount is a top-up, and not the gift's own amount. A
+// line that's withdrawn or rejected stays here, but is dropped: it counts for nothing. When that
+// happened is only for the record.
 pub data Claim {
   number: Int,
   date: Date,
   additions: List<Entry> = [],
   repayments: List<Entry> = [],
-  withdrawn: Date? = none,  // the date is only for the record
+  withdrawn: Date? = none,
+  rejected: List<Rejection>? = none,  // optional, so that most claims are written without it
 }
 
 pub Claim is Json { is_saved = true }
 
 pub fn Claim.is_empty(self) -> Bool { @additions.is_empty() and @repayments.is_empty() }
 
-// The gifts whose lines in this claim count for nothing.
-pub fn Claim.dropped_gifts(self) -> Set<Text> {
-  if @withdrawn is none { Set() } else { @gifts() }
+pub fn Claim.rejections(self) -> [Rejection] {
+  if @rejected is some(list) { list } else { [] }
 }
 
-// The gifts that have a line in this claim, dropped or not.
-pub fn Claim.gifts(self) -> Set<Text> {
-  Set.of(@additions.map(line => line.gift) + @repayments.map(line => line.gift))
+pub spec fn Claim.has_line(self, gift: Text) -> Bool {
+  (any line in @additions { line.gift == gift }) or any line in @repayments { line.gift == gift }
+}
+
+pub spec fn Claim.rejects(self, gift: Text) -> Bool {
+  any rejection in @rejections() { rejection.gift == gift }
+}
+
+// Whether any lines that the claim has for this gift count for nothing.
+pub spec fn Claim.drops(self, gift: Text) -> Bool { @withdrawn is not none or @rejects(gift) }
+
+// Whether each rejection is for a gift that has a line, and no two are for the same one.
+pub spec fn Claim.has_sound_rejections(self) -> Bool {
+  every at, rejection in @rejections() {
+    @has_line(rejection.gift)
+      and every earlier in 0..at { @rejections()[earlier].gift != rejection.gift }
+  }
+}
+
+// The gifts whose lines in this claim count for nothing. A rejection under a mistyped id would
+// leave its gift counted as paid, so a faulty one is refused, even in a withdrawn claim.
+pub fn dropped_gifts(made: Claim) -> Set<Text> {
+  claim succeeds == made.has_sound_rejections()
+  claim if succeeds {
+    every gift: Text {
+      result.has(gift) == (made.has_line(gift) and made.drops(gift))
+    }
+  }
+
+  var rejected = Set<Text>()
+  if made.withdrawn is none and made.rejections().is_empty() { return rejected }
+  listed = Set.of(made.additions.map(line => line.gift) + made.repayments.map(line => line.gift))
+  for rejection in made.rejections() {
+    if not listed.has(rejection.gift) { fail Problem.no_line(made.number, rejection.gift) }
+    if not rejected.add(rejection.gift) {
+      fail Problem.already_rejected(made.number, rejection.gift)
+    }
+  }
+
+  if made.withdrawn is none { rejected } else { listed }
 }
 
 // What the charity holds for a gift after these claims.
 pub spec fn held(claims: [Claim], gift: Text) -> Int {
-  claims.sum(made => if made.withdrawn is not none {
+  claims.sum(made => if made.drops(gift) {
     0
   } else {
     total_for(made.additions, gift) - total_for(made.repayments, gift)
@@ -53,7 +95,9 @@ spec fn are_in_sequence(past: [Claim], today: Date) -> Bool {
 pub spec fn is_sound_history(past: [Claim], gifts: [Gift], today: Date) -> Bool {
   are_in_sequence(past, today)
     and (every made in past {
-      name_only(made.additions, gifts) and name_only(made.repayments, gifts)
+      name_only(made.additions, gifts)
+        and name_only(made.repayments, gifts)
+        and made.has_sound_rejections()
     })
     and every gift in gifts { held(past, gift.id) >= 0 }
 }
@@ -105,6 +149,7 @@ pub fn next_claim(findings: [Finding], past: [Claim], today: Date) -> Claim {
   }
 
   balances = Balances(past, ids_of(findings), today)
+  rejections = last_rejections(past)
   var next = Claim { number: past.size + 1, date: today }
   for at, finding in findings {
     invariant every done in findings[..at] { corrects(next, done, past) }
@@ -126,7 +171,7 @@ pub fn next_claim(findings: [Finding], past: [Claim], today: Date) -> Claim {
       next.additions.push(Entry {
         gift: id,
         amount: earned - balance,
-        note: addition_note(balance, repaid),
+        note: addition_note(balance, repaid, rejections.get(id)),
       })
     }
   }
@@ -157,14 +202,34 @@ fn repayment_note(finding: Finding, balance: Amount) -> Text {
   if balance <= finding.full_top_up { "partly refunded" } else { "too much was claimed" }
 }
 
-fn addition_note(balance: Amount, repaid: Amount) -> Text {
-  if balance > 0 {
+fn addition_note(balance: Amount, repaid: Amount, rejected_in: Int?) -> Text {
+  if rejected_in is some(number) {
+    "rejected in claim {number}"
+  } else if balance > 0 {
     "too little was claimed"
   } else if repaid > 0 {
     "qualifies again"
   } else {
     "first claim"
   }
+}
+
+// The gifts whose last addition, outside withdrawn claims, was rejected, with that claim's number.
+fn last_rejections(past: [Claim]) -> Map<Text, Int> {
+  var numbers = Map<Text, Int>()
+  for made in past {
+    if made.withdrawn is not none { continue }
+    rejected = Set.of(made.rejections().map(rejection => rejection.gift))
+    for line in made.additions {
+      if rejected.has(line.gift) {
+        numbers[line.gift] = made.number
+      } else {
+        _ = numbers.swap_remove(line.gift)
+      }
+    }
+  }
+
+  numbers
 }
 
 type Balances { claimed: Totals, repaid: Totals }
@@ -179,7 +244,9 @@ fn Balances.new(past: [Claim], known: Set<Text>, today: Date) -> Balances {
   }
 
   spec is_orderly = are_in_sequence(past, today) and every made in past {
-    are_known(made.additions, known) and are_known(made.repayments, known)
+    are_known(made.additions, known)
+      and are_known(made.repayments, known)
+      and made.has_sound_rejections()
   }
 
   claim if succeeds { is_orderly }
@@ -193,7 +260,7 @@ fn Balances.new(past: [Claim], known: Set<Text>, today: Date) -> Balances {
 
     if made.number != at + 1 { fail Problem.misnumbered(at + 1, made.number) }
     if made.withdrawn is none and made.date > today { fail Problem.later_claim(made.number) }
-    dropped = made.dropped_gifts()
+    dropped = dropped_gifts(made)
     claimed.add(made.additions, known, dropped)
     repaid.add(made.repayments, known, dropped)
   }

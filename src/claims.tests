@@ -162,3 +162,48 @@ test "a withdrawn claim's date and amounts don't matter, but its number and its 
   station.past[1].number = 1
   expect station.preview("2021-01-01") fails Problem.misnumbered(2, 1)
 }
+
+fn rejecting(take made: Claim, ids: [Str] = ["a"]) -> Claim {
+  Claim { ..made, rejected: ids.map(id => Rejection { gift: id, on: day("2021-02-01") }) }
+}
+
+fn repaid(number: Int, amount: Amount) -> Claim {
+  Claim { number, date: day("2021-01-01"), repayments: [entry("a", amount)] }
+}
+
+fn lines_after(take past: List<Claim>) -> Text {
+  Charity { ..charity(), past }.preview("2022-01-01")
+}
+
+test "a rejection drops all of its gift's lines in that claim, and no others" {
+  var station = Charity { ..charity(), past: [claimed(1, 30), rejecting(claimed(2, 7))] }
+  station.records.gifts.push(gift("b", "2020-06-01", 100))
+  station.past[1].additions += [entry("b", 25), entry("a", 8)]
+  station.past[1].repayments.push(entry("a", 1))
+  expect station.preview("2022-01-01") == "a -5.00 too much was claimed"
+}
+
+test "an addition names the claim that rejected its gift's last addition" {
+  first = rejecting(claimed(1, 25))
+  expect lines_after([first]) == "a +25.00 rejected in claim 1"
+  expect lines_after([first, rejecting(claimed(2, 25))]) == "a +25.00 rejected in claim 2"
+  expect lines_after([first, withdrawn(claimed(2, 25))]) == "a +25.00 rejected in claim 1"
+  expect lines_after([withdrawn(first)]) == "a +25.00 first claim"
+  expect lines_after([first, claimed(2, 20)]) == "a +5.00 too little was claimed"
+  expect lines_after([first, claimed(2, 25), repaid(3, 25)]) == "a +25.00 qualifies again"
+  expect lines_after([claimed(1, 20), rejecting(claimed(2, 5)), repaid(3, 1)])
+    == "a +6.00 rejected in claim 2"
+  expect lines_after([claimed(1, 20), rejecting(repaid(2, 5))]) == "a +5.00 too little was claimed"
+}
+
+test "a claim whose lines are all rejected still holds back the date" {
+  station = Charity { ..charity(), past: [rejecting(claimed(1, 25))] }
+  expect station.preview("2020-12-31") fails Problem.later_claim(1)
+}
+
+test "a faulty rejection is refused, even in a withdrawn claim" {
+  made = each(claimed(1, 25), withdrawn(claimed(1, 25)))
+  expect lines_after([rejecting(made, ["a", "a"])]) fails Problem.already_rejected(1, "a")
+  expect lines_after([rejecting(made, ["A"])]) fails Problem.no_line(1, "A")
+  expect lines_after([rejecting(Claim { ..made, additions: [] })]) fails Problem.no_line(1, "a")
+}

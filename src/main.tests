@@ -238,6 +238,11 @@ test "each fault in the past claims is named" with scenarios {
       ("additions", "repayments", "past claims repay more for gift G3 than they claimed"),
       (`"number": 1`, `"number": 2`, "expected past claim 1, but found claim 2"),
       ("2026-04-30", "2027-01-10", "the new claim can't be dated before claim 1"),
+      (
+        `"number": 1,`,
+        `"number": 1, "rejected": [{ "gift": "G1", "on": "2026-05-01" }],`,
+        "gift G1 has no line in claim 1 to reject",
+      ),
     )
     edit_claims(from, to)
     expect_refused(message)
@@ -256,6 +261,13 @@ test "a recorded claim is the one that was printed, and isn't made again" with s
     expect saved_claims() == past + [previewed]
     expect run_command(record).stdout.starts_with("Nothing to claim or repay on 2027-01-09.\n")
     expect saved_claims() == past + [previewed]
+  })
+}
+
+test "a claim that stands is printed and saved with no word of what became of it" with scenarios {
+  with_example(() => {
+    written = run_command("{record} --json").stdout + (read_file("claims") else "")
+    expect not written.contains("withdrawn") and not written.contains("rejected")
   })
 }
 
@@ -564,5 +576,53 @@ test "an unclaimed gift is at risk from several of its donor's gifts in its year
       G6    Ann    2023-04-06  50000.00  12500.00  qualifies
 
       """
+  })
+}
+
+test "dropped lines and disallowed gifts are put right in one claim" with scenarios {
+  with_example(() => {
+    records = [
+      `"gifts": [{"id": "G1", "donor": "Ann", "date": "2021-06-01", "amount": 200},`,
+      `{"id": "G2", "donor": "Bryn", "date": "2022-12-24", "amount": 200},`,
+      `{"id": "G3", "donor": "Ann", "date": "2025-06-01", "amount": 1000},`,
+      `{"id": "G4", "donor": "Ann", "date": "2025-09-01", "amount": 50000},`,
+      `{"id": "G5", "donor": "Ann", "date": "2026-05-01", "amount": 40},`,
+      `{"id": "G6", "donor": "Ann", "date": "2026-06-01", "amount": 100}],`,
+      `"declarations": [{"donor": "Ann", "signed": "2021-06-01", "covers_from": "2021-06-01"}],`,
+      `"refunds": [{"gift": "G6", "amount": 20}],`,
+      `"benefits": [{"gift": "G3", "amount": 50}, {"gift": "G4", "amount": 2480}],`,
+      `"disallowed": [{"gift": "G1"}, {"gift": "G2"}, {"gift": "G3"}]`,
+    ]
+
+    claims = [
+      `[{"number": 1, "date": "2026-03-30",`,
+      `"additions": [{"gift": "G1", "amount": 50}, {"gift": "G3", "amount": 250}]},`,
+      `{"number": 2, "date": "2026-07-01",`,
+      `"additions": [{"gift": "G5", "amount": 10}, {"gift": "G6", "amount": 25}],`,
+      `"rejected": [{"gift": "G5", "on": "2026-08-01"}]},`,
+      `{"number": 3, "date": "2026-09-01", "additions": [{"gift": "G5", "amount": 10}],`,
+      `"withdrawn": "2026-09-02"},`,
+      `{"number": 4, "date": "2026-10-01", "repayments": [{"gift": "G6", "amount": 5}],`,
+      `"rejected": [{"gift": "G6", "on": "2026-11-01"}]}]`,
+    ].join(" ")
+    expect printed_for(records, claims, each("", "--record")) == """
+      Claim 5, dated 2027-01-09
+
+      Additions
+      Gift  Donor  Given         Amount    Top-up  Note
+      G4    Ann    2025-09-01  50000.00  12500.00  first claim
+      G5    Ann    2026-05-01     40.00     10.00  rejected in claim 2
+
+      Repayments
+      Gift  Donor  Given        Amount  Top-up  Note
+      G1    Ann    2021-06-01   200.00   50.00  disallowed by the tax office
+      G3    Ann    2025-06-01  1000.00  250.00  disallowed by the tax office
+      G6    Ann    2026-06-01    80.00    5.00  partly refunded
+
+      Added 12510.00, repaid 305.00: 12205.00 to receive.
+
+      """
+
+    expect saved_claims()[..4] == json.decode<List<Claim>>(claims)
   })
 }

@@ -12,6 +12,8 @@ pub type Problem =
   | over_repaid(gift: Text)
   | misnumbered(expected: Int, found: Int)
   | later_claim(number: Int)
+  | no_line(number: Int, gift: Text)
+  | already_rejected(number: Int, gift: Text)
 
 pub Problem is Shown {
   fn text(self) -> LogLine {
@@ -27,6 +29,8 @@ pub Problem is Shown {
       :over_repaid(gift) => "past claims repay more for gift {gift} than they claimed"
       :misnumbered(expected, found) => "expected past claim {expected}, but found claim {found}"
       :later_claim(number) => "the new claim can't be dated before claim {number}"
+      :no_line(number, gift) => "gift {gift} has no line in claim {number} to reject"
+      :already_rejected(number, gift) => "gift {gift} is already rejected in claim {number}"
     }
   }
 }
