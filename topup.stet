@@ -1,4 +1,4 @@
-// The library's entry point. `prepare` only computes: it reads no clock and saves nothing.
+// The library's entry points. They only compute: they read no clock and save nothing.
 pub module
 
 import json { Json }
@@ -6,9 +6,10 @@ import time { Date }
 import ./src/bounds { holdings_fit, top_ups_fit }
 import ./src/claims { are_real, corrects, held, is_sound_history, next_claim, total_of_lines }
 import ./src/declarations { is_anonymous, is_covered, no_form_is_anonymous }
-import ./src/entries { Totals, total_for }
+import ./src/entries { Totals, total_for, total_of }
 import ./src/gifts { ids_of, is_oldest_first, is_right, retest }
 import ./src/money { safe_total }
+import ./src/outcomes { tally }
 import ./src/problems
 import ./src/risks { follows_declaring, gifts_at_risk, losses }
 import ./src/scheme { is_in_time }
@@ -36,6 +37,8 @@ pub type Signer = declarations.Signer
 pub type Entry = entries.Entry
 pub type Claim = claims.Claim
 pub type Rejection = claims.Rejection
+pub type History = outcomes.History
+pub type Outcome = outcomes.Outcome
 pub type AtRisk = risks.AtRisk
 pub type Problem = problems.Problem
 
@@ -238,14 +241,14 @@ fn needing_declarations(expiring: [Expiring]) -> List<Gift> {
     .map(warning => warning.gift)
 }
 
-fn total_of(lines: [Entry]) -> Amount {
-  claim if succeeds { result.units == lines.sum(line => line.amount.units) }
-  claim succeeds == (lines.sum(line => line.amount.units) <= Int.max_value())
-
-  var total: Amount = 0
-  for line in lines {
-    total = total.checked_add(line.amount) else fail Problem.too_large(line.gift)
+// Says what became of each past claim. Fails with a Problem if `prepare` would, except that a claim
+// may be dated after `today`.
+pub fn history(records: Records, take past: List<Claim>, today: Date) -> History fails Problem {
+  var first_free_day = today
+  for made in past {
+    if made.withdrawn is none and made.date > first_free_day { first_free_day = made.date }
   }
 
-  total
+  _ = prepare(records, past, first_free_day)
+  tally(past)
 }

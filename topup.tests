@@ -148,3 +148,46 @@ test "a disallowed gift is in neither warning, and puts no other at risk" {
   expect listed.size == 2 and not listed.any(line => line.starts_with(id))
   expect risks(records).is_empty()
 }
+
+fn totals_in(shown: History) -> List<Text> {
+  shown.outcomes.map(outcome => "+{outcome.added} -{outcome.repaid} = {outcome.net}")
+}
+
+fn two_gifts() -> Records {
+  records_of([gift("a", "2020-06-01", 100), gift("b", "2020-06-02", 40)])
+}
+
+// Both gifts are claimed, and then part of each is repaid.
+fn two_claims() -> List<Claim> {
+  [
+    Claim { number: 1, date: day("2021-01-01"), additions: [entry("a", 25), entry("b", 10)] },
+    Claim { number: 2, date: day("2022-01-01"), repayments: [entry("a", 5), entry("b", 2)] },
+  ]
+}
+
+test "the history has each claim's totals as recorded, and its net without dropped lines" {
+  var past = two_claims()
+  past[1].rejected = [Rejection { gift: "a", on: day("2022-02-01") }]
+  past.push(Claim { ..past[0], number: 3, withdrawn: day("2022-02-01") })
+  shown = history(two_gifts(), past, day(each("2023-01-01", "2000-01-01")))
+  expect totals_in(shown) == ["+35.00 -0.00 = 35.00", "+0.00 -7.00 = -2.00", "+35.00 -0.00 = 0.00"]
+  expect shown.held == 33 and shown.outcomes.map(outcome => outcome.recorded) == past
+}
+
+test "there's no history of files that would be refused for a claim" {
+  today = day("2021-06-01")
+  expect history(records_of([]), two_claims(), today) fails Problem.unknown_gift("a")
+  expect history(two_gifts(), copy two_claims()[1..], today) fails Problem.misnumbered(1, 2)
+  refunded = Records { ..two_gifts(), refunds: [entry("b", 41)] }
+  expect history(refunded, [], today) fails Problem.over_refunded("b")
+}
+
+test "a history whose totals don't fit is refused" {
+  most = Money.units(Int.max_value())
+  var records = two_gifts(), past = two_claims()
+  for edit given in records.gifts { given.amount = most }
+  records.scheme.periods[1].tax_percent = 50
+  past[0].additions = [entry("a", most)]
+  past[1] = Claim { ..past[0], number: 2, additions: [entry("b", most)] }
+  expect history(records, past, day("2023-01-01")) fails Problem.too_much_held(2)
+}

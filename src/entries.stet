@@ -18,6 +18,18 @@ pub spec fn are_known(entries: [Entry], known: Set<Text>) -> Bool {
   every entry in entries { known.has(entry.gift) }
 }
 
+pub fn total_of(lines: [Entry]) -> Amount {
+  claim if succeeds { result.units == lines.sum(line => line.amount.units) }
+  claim succeeds == (lines.sum(line => line.amount.units) <= Int.max_value())
+
+  var total: Amount = 0
+  for line in lines {
+    total = total.checked_add(line.amount) else fail Problem.too_large(line.gift)
+  }
+
+  total
+}
+
 pub type Totals { by_gift: Map<Text, Amount> }
 
 pub fn Totals.of(self, gift: Text) -> Amount { @by_gift.get(gift) else 0 }

@@ -1,9 +1,10 @@
-// The command that drives the library. It reads the files, and leaves every decision to `prepare`.
+// The command that drives the library. It reads the files, and leaves every decision to the
+// library.
 import cli
 import io
 import json
 import time { Date }
-import /topup { Claim, Problem, Records, Review, default_warning_days, prepare }
+import /topup { Claim, History, Problem, Records, Review, default_warning_days, history, prepare }
 import ./report
 
 // Prepares a charity's next claim for tax top-ups, with its additions and repayments.
@@ -15,11 +16,16 @@ data Options {
   warn_days: Size = default_warning_days,  // list gifts that are this close to their deadline
   explain: Bool,  // also list every gift, and why it does or doesn't qualify
   json: Bool,  // print the whole review as JSON
+  history: Bool,  // show what became of each past claim, and make no new one
 }
+  where not (@history and (@json or @explain)), "--json and --explain are only for a new claim",
+    not (@history and @record), "--history has nothing to record"
 
 Options is cli.Cli { records as "RECORDS", claims as "CLAIMS", on as "--on DATE" }
 
 type BadFile { name: Text, error: json.Error }
+
+type Answer = review(Review) | history(History)
 
 fn read_records(file: cli.File) -> Records {
   json.decode_strict<Records>(io.read(file.path())) catch json.Error(error) {
@@ -33,12 +39,26 @@ fn decode_claims(saved: [u8]) -> List<Claim> {
   }
 }
 
-fn run(options: Options) -> Review {
+fn run(options: Options) -> Answer {
   claim if not options.record { io.update never called }
   claim never uses files except [files.read, io.update]
-  claim before prepare(_, _, today, days) { today == options.on and days == options.warn_days }
+  claim before prepare(_, _, today, days) {
+    options.history or (today == options.on and days == options.warn_days)
+  }
 
   records = read_records(options.records)
+  if options.history {
+    :history(show_history(records, options))
+  } else {
+    :review(make_claim(records, options))
+  }
+}
+
+fn show_history(records: Records, options: Options) -> History {
+  history(records, decode_claims(io.read(options.claims.path())), options.on)
+}
+
+fn make_claim(records: Records, options: Options) -> Review {
   path = options.claims.path()
   if not options.record {
     return prepare(records, decode_claims(io.read(path)), options.on, options.warn_days)
@@ -63,9 +83,13 @@ fn run(options: Options) -> Review {
   recorded else panic("an update that succeeds has run its closure")
 }
 
-fn output(review: Review, options: Options) -> Text {
-  if options.json { return json.pretty(json.encode(review)) + "\n" }
-  report.summary(review) + if options.explain { report.explanation(review) } else { "" }
+fn output(answer: Answer, options: Options) -> Text {
+  match answer {
+    :review(review) if options.json => json.pretty(json.encode(review)) + "\n"
+    :review(review) if options.explain => report.summary(review) + report.explanation(review)
+    :review(review) => report.summary(review)
+    :history(shown) => report.claims(shown)
+  }
 }
 
 fn main() -> u8 {
@@ -75,7 +99,7 @@ fn main() -> u8 {
   }
 
   options = cli.read<Options>("topup") catch e { return cli.report(e) }
-  review = run(options) catch e {
+  answer = run(options) catch e {
     return match e {
       Problem(problem) => io.report(1, "topup: {problem}")
       BadFile(bad) => io.report(1, "topup: in the {bad.name} file, {bad.error}")
@@ -83,9 +107,10 @@ fn main() -> u8 {
     }
   }
 
-  io.write_stdout(output(review, options)) catch e {
-    next = review.next_claim
-    if options.record and not next.is_empty() {
+  io.write_stdout(output(answer, options)) catch e {
+    if options.record
+        and answer is :review(Review { next_claim: next, .. })
+        and not next.is_empty() {
       return io.report(
         3,
         "topup: claim {next.number} is in the claims file, but output was lost: {e}",

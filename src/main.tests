@@ -365,10 +365,15 @@ const gift_aid = """
   }
   """
 
-// Previews a claim. `fields` are all of the records' fields but the scheme.
-fn printed_for(fields: [Str], claims: Str, options: Str = "") -> Text {
+// `fields` are all of the records' fields but the scheme.
+fn write_files(fields: [Str], claims: Str) {
   write_file("records", "\{ {gift_aid}, {fields.join(" ")} }")
   write_file("claims", claims)
+}
+
+// Previews a claim on new files.
+fn printed_for(fields: [Str], claims: Str, options: Str = "") -> Text {
+  write_files(fields, claims)
   result = run_command("{preview} {options}")
   expect result.exit_code == 0 and result.stderr == ""
   result.stdout
@@ -624,5 +629,56 @@ test "dropped lines and disallowed gifts are put right in one claim" with scenar
       """
 
     expect saved_claims()[..4] == json.decode<List<Claim>>(claims)
+  })
+}
+
+// G1 was claimed, refunded and repaid.
+fn write_repaid_gift() {
+  write_files(
+    [
+      `"gifts": [{"id": "G1", "donor": "Ann", "date": "2025-06-01", "amount": 100},`,
+      `{"id": "G2", "donor": "Ann", "date": "2026-02-01", "amount": 500}],`,
+      `"declarations": [{"donor": "Ann", "signed": "2025-06-01", "covers_from": "2025-06-01"}],`,
+      `"refunds": [{"gift": "G1", "amount": 100}]`,
+    ],
+    `[{"number": 1, "date": "2026-04-30",`
+      + `"additions": [{"gift": "G1", "amount": 25}, {"gift": "G2", "amount": 125}]},`
+      + `{"number": 2, "date": "2026-10-01", "repayments": [{"gift": "G1", "amount": 25}]}]`,
+  )
+}
+
+test "the history is printed whatever the date, and nothing is saved" with scenarios {
+  with_example(() => {
+    write_repaid_gift()
+    before = read_file("claims")
+    stdout = """
+      Claims
+      Claim  Dated        Added  Repaid     Net  Note
+      1      2026-04-30  150.00    0.00  150.00  stands
+      2      2026-10-01    0.00   25.00  -25.00  stands
+
+      Held 125.00.
+
+      """
+
+    date = each("2027-01-09", "2026-01-01")
+    expect run_command("records claims --on {date} --history") == CommandResult { stdout }
+    expect read_file("claims") == before
+  })
+}
+
+test "with no claims, the history is one line" with scenarios {
+  with_example(() => expect printed_for([`"gifts": []`], "[]", "--history") == "Held 0.00.\n")
+}
+
+test "options that don't go together are refused" with scenarios {
+  with_example(() => {
+    (options, message) = each(
+      ("--history --json", "--json and --explain are only for a new claim"),
+      ("--history --explain", "--json and --explain are only for a new claim"),
+      ("--history --record", "--history has nothing to record"),
+    )
+    expect run_command("{preview} {options}") == refusal(2, "{message} (see --help)")
+    expect read_file("claims") == example_claims.utf8_lossy()
   })
 }

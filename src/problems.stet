@@ -1,5 +1,5 @@
-// The reasons for refusing to prepare a claim. Each is a fault in the input that could otherwise
-// lead to a wrong amount.
+// The reasons for a refusal. Each is a fault in the input that could otherwise lead to a wrong
+// amount.
 
 pub type Problem =
   | duplicate_gift(gift: Text)
@@ -9,6 +9,7 @@ pub type Problem =
   | no_rate(gift: Text)
   | over_refunded(gift: Text)
   | too_large(gift: Text)
+  | too_much_held(number: Int)
   | over_repaid(gift: Text)
   | misnumbered(expected: Int, found: Int)
   | later_claim(number: Int)
@@ -26,6 +27,7 @@ pub Problem is Shown {
       :no_rate(gift) => "gift {gift} was given before the scheme's first period"
       :over_refunded(gift) => "the refunds of gift {gift} come to more than the gift"
       :too_large(gift) => "the amounts for gift {gift} are too large to work with"
+      :too_much_held(number) => "the total held after claim {number} is too large to work with"
       :over_repaid(gift) => "past claims repay more for gift {gift} than they claimed"
       :misnumbered(expected, found) => "expected past claim {expected}, but found claim {found}"
       :later_claim(number) => "the new claim can't be dated before claim {number}"

@@ -1,6 +1,6 @@
-// Lays out a Review for the treasurer to read.
+// Lays out a Review or a History for the treasurer to read.
 import unicode { Align }
-import /topup { Entry, Finding, Review }
+import /topup { Claim, Entry, Finding, History, Outcome, Review }
 
 type Findings { by_gift: Map<Text, Finding> }
 
@@ -69,4 +69,28 @@ fn section(title: Str, amount_heading: Str, rows: [List<Text>]) -> Text {
   var table: List<List<Text>> = [["Gift", "Donor", "Given", "Amount", amount_heading, "Note"]]
   table.extend(rows)
   "\n{title}\n" + unicode.format_table(table, [:left, :left, :left, :right, :right])
+}
+
+pub fn claims(history: History) -> Text {
+  held = "Held {history.held}.\n"
+  if history.outcomes.is_empty() { return held }
+  var table: List<List<Text>> = [["Claim", "Dated", "Added", "Repaid", "Net", "Note"]]
+  for Outcome { recorded, added, repaid, net } in history.outcomes {
+    table.push([
+      "{recorded.number}",
+      "{recorded.date}",
+      "{added}",
+      "{repaid}",
+      "{net}",
+      fate(recorded),
+    ])
+  }
+
+  "Claims\n" + unicode.format_table(table, [:left, :left, :right, :right, :right]) + "\n" + held
+}
+
+fn fate(made: Claim) -> Text {
+  if made.withdrawn is some(date) { return "withdrawn on {date}" }
+  ids = made.rejections().map(rejection => rejection.gift).sorted()
+  if ids.is_empty() { "stands" } else { "rejected: " + ids.join(", ") }
 }

@@ -1,4 +1,4 @@
-import /topup { Amount, Claim, Declaration, Gift, Period, Records, prepare }
+import /topup { Amount, Declaration, Gift, Period, Records, Rejection, history, prepare }
 import ./samples { cancellation, day, declaration, entry, gift, records_of, sample_scheme }
 
 // One gift for each verdict. Those from June 2020 can be claimed until April 5, 2025.
@@ -104,6 +104,33 @@ test "a claim whose lines cancel out is shown" {
     a     ann    2020-06-01    0.00   25.00  refunded
 
     Added 25.00, repaid 25.00: 0.00 to receive.
+
+    """
+}
+
+test "the history's note says withdrawn, or else has the rejected ids in text order" {
+  ids: List<Text> = ["g9", "g10", "G2\n"]
+  on = day("2021-02-01")
+  made = Claim {
+    number: 1,
+    date: day("2021-01-01"),
+    additions: ids.map(id => entry(id, 1)),
+    rejected: ids.map(id => Rejection { gift: id, on }),
+  }
+
+  past = [
+    made,
+    Claim { ..made, number: 2, withdrawn: on },
+    Claim { ..made, number: 3, rejected: [] },
+  ]
+  expect claims(history(records_of(ids.map(id => gift(id, "2020-06-01", 4))), past, on)) == """
+    Claims
+    Claim  Dated       Added  Repaid   Net  Note
+    1      2021-01-01   3.00    0.00  0.00  rejected: G2\u{fffd}, g10, g9
+    2      2021-01-01   3.00    0.00  0.00  withdrawn on 2021-02-01
+    3      2021-01-01   3.00    0.00  3.00  stands
+
+    Held 3.00.
 
     """
 }
