@@ -9,7 +9,7 @@ import ./src/declarations { is_anonymous, is_covered, no_form_is_anonymous }
 import ./src/entries { Totals, total_for, total_of }
 import ./src/gifts { ids_of, is_oldest_first, is_right, retest }
 import ./src/money { safe_total }
-import ./src/outcomes { tally }
+import ./src/outcomes { find_changeable, tally }
 import ./src/problems
 import ./src/risks { follows_declaring, gifts_at_risk, losses }
 import ./src/scheme { is_in_time }
@@ -251,4 +251,12 @@ pub fn history(records: Records, take past: List<Claim>, today: Date) -> History
 
   _ = prepare(records, past, first_free_day)
   tally(past)
+}
+
+// Drops every line of a claim, and returns the history, whose `claims()` are the new `past`. Fails
+// if there's no such claim, it's already withdrawn, or `history` refuses the outcome.
+pub fn withdraw(records: Records, take past: List<Claim>, number: Int, today: Date) -> History
+    fails Problem {
+  past[find_changeable(past, number)].withdrawn = today
+  history(records, past, today)
 }

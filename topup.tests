@@ -191,3 +191,23 @@ test "a history whose totals don't fit is refused" {
   past[1] = Claim { ..past[0], number: 2, additions: [entry("b", most)] }
   expect history(records, past, day("2023-01-01")) fails Problem.too_much_held(2)
 }
+
+test "withdrawing marks one claim, and keeps its number, lines and rejections" {
+  var past = two_claims()
+  past[1].rejected = [Rejection { gift: "a", on: day("2022-02-01") }]
+  today = day(each("2023-01-01", "2000-01-01"))
+  changed = withdraw(two_gifts(), past, 2, today)
+  expect changed.claims() == [past[0], Claim { ..past[1], withdrawn: today }] and changed.held == 35
+  expect withdraw(two_gifts(), changed.claims(), 2, today) fails Problem.already_withdrawn(2)
+  number = each(-1, 0, 3)
+  expect withdraw(two_gifts(), past, number, today) fails Problem.no_claim(number)
+}
+
+test "it's the claims after a withdrawal that have to be sound" {
+  today = day("2023-01-01")
+  var past = two_claims()
+  expect withdraw(two_gifts(), past, 1, today) fails Problem.over_repaid("a")
+  past[1].repayments.push(entry("b", 100))
+  expect history(two_gifts(), past, today) fails Problem.over_repaid("b")
+  expect withdraw(two_gifts(), past, 2, today).held == 35
+}

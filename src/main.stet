@@ -1,27 +1,39 @@
-// The command that drives the library. It reads the files, and leaves every decision to the
-// library.
+// The command. It reads and saves the files, and leaves every decision to the library.
 import cli
 import io
 import json
 import time { Date }
-import /topup { Claim, History, Problem, Records, Review, default_warning_days, history, prepare }
+import /topup {
+  Claim, History, Problem, Records, Review, default_warning_days, history, prepare, withdraw,
+}
 import ./report
 
 // Prepares a charity's next claim for tax top-ups, with its additions and repayments.
 data Options {
   records: cli.File,  // the scheme, gifts, declarations, refunds and benefits
   claims: cli.File,  // the past claims, or a file that holds [] if there are none
-  on: Date,  // the date of the claim
-  record: Bool,  // add the claim to CLAIMS, so that it's never made again
+  on: Date,  // the date of the claim, or of the change
+  record: Bool,  // save the change, or add the claim to CLAIMS so that it's never made again
   warn_days: Size = default_warning_days,  // list gifts that are this close to their deadline
   explain: Bool,  // also list every gift, and why it does or doesn't qualify
   json: Bool,  // print the whole review as JSON
   history: Bool,  // show what became of each past claim, and make no new one
+  withdraw: List<Int>,  // drop every line of claim N, and show the history
 }
-  where not (@history and (@json or @explain)), "--json and --explain are only for a new claim",
+  where history_options(@history, @withdraw) <= 1, "only one --withdraw or --history can be given",
+    history_options(@history, @withdraw) == 0 or not (@json or @explain),
+    "--json and --explain are only for a new claim",
     not (@history and @record), "--history has nothing to record"
 
-Options is cli.Cli { records as "RECORDS", claims as "CLAIMS", on as "--on DATE" }
+Options is cli.Cli {
+  records as "RECORDS", claims as "CLAIMS", on as "--on DATE", withdraw as "--withdraw N"
+}
+
+// Counts the options that show the history in place of a new claim. One that changes a claim is a
+// list, so that a second use is refused, and doesn't silently replace the first.
+fn history_options(has_history: Bool, withdrawals: [Int]) -> Int {
+  withdrawals.size + if has_history { 1 } else { 0 }
+}
 
 type BadFile { name: Text, error: json.Error }
 
@@ -39,48 +51,57 @@ fn decode_claims(saved: [u8]) -> List<Claim> {
   }
 }
 
+fn encode_claims(claims: List<Claim>) -> List<u8> {
+  concat([json.pretty(json.encode(claims)), "\n"])
+}
+
 fn run(options: Options) -> Answer {
   claim if not options.record { io.update never called }
   claim never uses files except [files.read, io.update]
   claim before prepare(_, _, today, days) {
-    options.history or (today == options.on and days == options.warn_days)
+    if history_options(options.history, options.withdraw) == 0 {
+      today == options.on and days == options.warn_days
+    }
   }
 
   records = read_records(options.records)
-  if options.history {
-    :history(show_history(records, options))
-  } else {
-    :review(make_claim(records, options))
-  }
-}
-
-fn show_history(records: Records, options: Options) -> History {
-  history(records, decode_claims(io.read(options.claims.path())), options.on)
-}
-
-fn make_claim(records: Records, options: Options) -> Review {
   path = options.claims.path()
   if not options.record {
-    return prepare(records, decode_claims(io.read(path)), options.on, options.warn_days)
+    return answer_for(records, decode_claims(io.read(path)), options)
   }
 
-  // The claim is prepared inside the update, so that two runs can't both claim the same gifts.
-  var recorded: Review? = none
+  // The answer is worked out inside the update, so that two runs can't both claim the same gifts,
+  // or undo each other's change.
+  var recorded: Answer? = none
   io.update(path, contents => {
     // A missing file isn't taken for an empty one, or a mistyped name would claim every gift again.
     saved = contents else fail io.error(path, :missing)
     past = decode_claims(saved)
-    review = prepare(records, past, options.on, options.warn_days)
-    next = review.next_claim
-    recorded = review
-    if next.is_empty() {
-      copy saved
-    } else {
-      concat([json.pretty(json.encode(past + [next])), "\n"])
+    answer = answer_for(records, past, options)
+    updated = match answer {
+      :review(Review { next_claim: next, .. }) => if next.is_empty() {
+        copy saved
+      } else {
+        encode_claims(past + [next])
+      }
+      :history(changed) => encode_claims(changed.claims())
     }
+
+    recorded = answer
+    updated
   })
 
   recorded else panic("an update that succeeds has run its closure")
+}
+
+fn answer_for(records: Records, past: [Claim], options: Options) -> Answer {
+  if options.withdraw is [number] {
+    :history(withdraw(records, past, number, options.on))
+  } else if options.history {
+    :history(history(records, past, options.on))
+  } else {
+    :review(prepare(records, past, options.on, options.warn_days))
+  }
 }
 
 fn output(answer: Answer, options: Options) -> Text {
@@ -88,7 +109,8 @@ fn output(answer: Answer, options: Options) -> Text {
     :review(review) if options.json => json.pretty(json.encode(review)) + "\n"
     :review(review) if options.explain => report.summary(review) + report.explanation(review)
     :review(review) => report.summary(review)
-    :history(shown) => report.claims(shown)
+    :history(shown) if options.history or options.record => report.claims(shown)
+    :history(shown) => report.claims(shown) + "Not saved: add --record.\n"
   }
 }
 
@@ -115,6 +137,10 @@ fn main() -> u8 {
         3,
         "topup: claim {next.number} is in the claims file, but output was lost: {e}",
       )
+    }
+
+    if options.record and answer is :history(_) {
+      return io.report(3, "topup: the change is in the claims file, but output was lost: {e}")
     }
 
     return io.report(3, "topup: output was lost: {e}")

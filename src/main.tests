@@ -3,6 +3,7 @@ import server/scenarios {
   CommandResult, check_all_or_nothing, check_concurrent, read_file, run_command, start_command,
   write_file,
 }
+import ./samples { day }
 
 const example_records: [u8] = embed "../example/records.json"
 const example_claims: [u8] = embed "../example/claims.json"
@@ -97,9 +98,9 @@ test "faulty input is refused, with the reason" with scenarios {
 }
 
 // Both ways of running refuse the files, and leave the claims as they were.
-fn expect_refused(message: Str) {
+fn expect_refused(message: Str, options: Str = "") {
   before = read_file("claims")
-  expect run_command(each(preview, record)) == refusal(1, message)
+  expect run_command("{each(preview, record)} {options}") == refusal(1, message)
   expect read_file("claims") == before
 }
 
@@ -676,9 +677,107 @@ test "options that don't go together are refused" with scenarios {
     (options, message) = each(
       ("--history --json", "--json and --explain are only for a new claim"),
       ("--history --explain", "--json and --explain are only for a new claim"),
+      ("--withdraw 1 --record --json", "--json and --explain are only for a new claim"),
+      ("--withdraw 1 --explain", "--json and --explain are only for a new claim"),
+      ("--withdraw 1 --history", "only one --withdraw or --history can be given"),
+      ("--withdraw 2 --withdraw 1 --record", "only one --withdraw or --history can be given"),
       ("--history --record", "--history has nothing to record"),
     )
     expect run_command("{preview} {options}") == refusal(2, "{message} (see --help)")
     expect read_file("claims") == example_claims.utf8_lossy()
   })
+}
+
+test "a claim with a mistyped date is withdrawn, and its lines are made again" with scenarios {
+  with_example(() => {
+    write_files(
+      [
+        `"gifts": [{"id": "G1", "donor": "Ann", "date": "2022-08-14", "amount": 80},`,
+        `{"id": "G2", "donor": "Cora", "date": "2025-06-01", "amount": 100},`,
+        `{"id": "G3", "donor": "Cora", "date": "2026-02-01", "amount": 500}],`,
+        `"declarations": [{"donor": "Ann", "signed": "2026-11-30", "covers_from": "2022-04-06"},`,
+        `{"donor": "Cora", "signed": "2025-06-01", "covers_from": "2025-06-01"}],`,
+        `"refunds": [{"gift": "G3", "amount": 100}]`,
+      ],
+      `[{"number": 1, "date": "2026-04-30",`
+        + `"additions": [{"gift": "G2", "amount": 25}, {"gift": "G3", "amount": 125}]},`
+        + `{"number": 2, "date": "2072-01-09", "additions": [{"gift": "G1", "amount": 20}],`
+        + `"repayments": [{"gift": "G3", "amount": 25}]}]`,
+    )
+    table = """
+      Claims
+      Claim  Dated        Added  Repaid     Net  Note
+      1      2026-04-30  150.00    0.00  150.00  stands
+      2      2072-01-09   20.00   25.00    0.00  withdrawn on 2027-01-10
+
+      Held 150.00.
+
+      """
+
+    command = "records claims --on 2027-01-10"
+    (before, past) = (read_file("claims"), saved_claims())
+    expect run_command("{command} --withdraw 2")
+      == CommandResult { stdout: table + "Not saved: add --record.\n" }
+    expect read_file("claims") == before
+    expect run_command("{command} --withdraw 2 --record") == CommandResult { stdout: table }
+    expect saved_claims() == [past[0], Claim { ..past[1], withdrawn: day("2027-01-10") }]
+    expect run_command(command) == CommandResult {
+      stdout: """
+        Claim 3, dated 2027-01-10
+
+        Additions
+        Gift  Donor  Given       Amount  Top-up  Note
+        G1    Ann    2022-08-14   80.00   20.00  first claim
+
+        Repayments
+        Gift  Donor  Given       Amount  Top-up  Note
+        G3    Cora   2026-02-01  400.00   25.00  partly refunded
+
+        Added 20.00, repaid 25.00: 5.00 to pay.
+
+        About to become too old
+        Gift  Donor  Given       Amount  At stake  Note
+        G1    Ann    2022-08-14   80.00     20.00  send this claim by 2027-04-05
+
+        """,
+    }
+  })
+}
+
+test "a withdrawal that can't be made is refused, and saves nothing" with scenarios {
+  with_example(() => {
+    write_repaid_gift()
+    expect_refused("there's no claim 3", "--withdraw 3")
+    expect_refused("there's no claim -1", "--withdraw -1")
+    expect_refused("past claims repay more for gift G1 than they claimed", "--withdraw 1")
+    _ = run_command("{record} --withdraw 2")
+    expect_refused("claim 2 is already withdrawn", "--withdraw 2")
+    expect run_command("records typo --on 2027-01-09 --record --withdraw 1")
+      == refusal(2, `"typo": no such file or folder`)
+    expect read_file("typo") is none
+  })
+}
+
+test "a run whose output is lost says whether its change was saved" with scenarios {
+  with_example(() => {
+    (command, message) = each(
+      (preview, "topup: output was lost"),
+      (record, "topup: the change is in the claims file, but output was lost"),
+    )
+    process = start_command("{command} --withdraw 1")
+    process.close_output()
+    expect process.wait_for_exit(1m) == 3 and process.stderr().starts_with(message)
+    expect (saved_claims()[0].withdrawn is not none) == (command == record)
+  })
+}
+
+test "a change and another run at once act as if one ran after the other" with scenarios {
+  with_example(() => {
+    withdrawal = "{record} --withdraw 1"
+    check_concurrent(withdrawal, each(withdrawal, record, "{preview} --history"))
+  })
+}
+
+test "whatever fails, a change is saved whole or not at all" with scenarios {
+  with_example(() => check_all_or_nothing("{record} --withdraw 1", reads: ["{preview} --history"]))
 }

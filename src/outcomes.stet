@@ -10,6 +10,16 @@ pub data Outcome { recorded: Claim, added: Amount, repaid: Amount, net: Money }
 // There's an outcome for each claim, in order, and `held` is the sum of their `net`.
 pub data History { outcomes: List<Outcome>, held: Money }
 
+// The past claims to keep, with any change in them.
+pub fn History.claims(self) -> List<Claim> { @outcomes.map(outcome => outcome.recorded) }
+
+// Returns the position of a claim that's to be changed. A withdrawn one never changes again.
+pub fn find_changeable(past: [Claim], number: Int) -> Size {
+  at = past.find_where(made => made.number == number) else fail Problem.no_claim(number)
+  if past[at].withdrawn is not none { fail Problem.already_withdrawn(number) }
+  at
+}
+
 pub fn tally(take past: List<Claim>) -> History {
   var outcomes = List<Outcome>(), held: Money = 0
   for made in take past {
