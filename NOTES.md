@@ -64,7 +64,8 @@ None.
 - Only the files as they'd be after a withdrawal or a rejection have to be sound, so withdrawing a
   claim that repaid too much mends them. Repayments are set against all of a gift's additions that
   stand, even later ones.
-- Giving `--withdraw` or `--reject` twice is a wrong option, like giving both.
+- A run makes one change at most. With `--withdraw` or `--reject`, no option but `--gift` can be
+  given two values.
 - Donors and gift ids are matched exactly, including case. A declaration or a cancellation whose
   donor is blank is refused.
 - A declaration from someone with no gift is accepted. So a misspelled name leaves gifts unclaimed,

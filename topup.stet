@@ -260,3 +260,18 @@ pub fn withdraw(records: Records, take past: List<Claim>, number: Int, today: Da
   past[find_changeable(past, number)].withdrawn = today
   history(records, past, today)
 }
+
+// Drops a claim's lines for these gifts, each of which may be named several times. It returns and
+// fails as `withdraw` does, and also fails if a gift has no line there, or is already rejected.
+pub fn reject(
+  records: Records,
+  take past: List<Claim>,
+  number: Int,
+  gift_ids: [Text],
+  today: Date,
+) -> History fails Problem {
+  edit made = past[find_changeable(past, number)]
+  added = Set.of(gift_ids).keys().map(id => Rejection { gift: id, on: today })
+  made.rejected = copy made.rejections() + added
+  history(records, past, today)
+}

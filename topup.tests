@@ -211,3 +211,24 @@ test "it's the claims after a withdrawal that have to be sound" {
   expect history(two_gifts(), past, today) fails Problem.over_repaid("b")
   expect withdraw(two_gifts(), past, 2, today).held == 35
 }
+
+test "rejecting adds each gift once, after those that were rejected before" {
+  (first, second) = (day("2022-02-01"), day("2000-01-01"))
+  past = two_claims()
+  once = reject(two_gifts(), past, 2, ["b", "b"], first)
+  twice = reject(two_gifts(), once.claims(), 2, ["a"], second)
+  rejected = [Rejection { gift: "b", on: first }, Rejection { gift: "a", on: second }]
+  expect twice.claims() == [past[0], Claim { ..past[1], rejected }]
+  expect once.held == 30 and twice.held == 35
+}
+
+test "a rejection that can't be made is refused" {
+  (records, today) = (two_gifts(), day("2023-01-01"))
+  past = reject(records, two_claims(), 2, ["b"], today).claims()
+  expect reject(records, past, 3, ["a"], today) fails Problem.no_claim(3)
+  expect reject(records, past, 2, ["a", "c"], today) fails Problem.no_line(2, "c")
+  expect reject(records, past, 2, ["a", "b"], today) fails Problem.already_rejected(2, "b")
+  expect reject(records, past, 1, ["b", "a"], today) fails Problem.over_repaid("a")
+  withdrawn = withdraw(records, past, 2, today).claims()
+  expect reject(records, withdrawn, 2, ["a"], today) fails Problem.already_withdrawn(2)
+}

@@ -4,7 +4,8 @@ import io
 import json
 import time { Date }
 import /topup {
-  Claim, History, Problem, Records, Review, default_warning_days, history, prepare, withdraw,
+  Claim, History, Problem, Records, Review, default_warning_days, history, prepare, reject,
+  withdraw,
 }
 import ./report
 
@@ -18,21 +19,37 @@ data Options {
   explain: Bool,  // also list every gift, and why it does or doesn't qualify
   json: Bool,  // print the whole review as JSON
   history: Bool,  // show what became of each past claim, and make no new one
-  withdraw: List<Int>,  // drop every line of claim N, and show the history
+  withdraw: Int?,  // drop every line of claim N, and show the history
+  reject: Int?,  // drop claim N's lines for each --gift, and show the history
+  gift: List<Text>,  // a gift to reject
 }
-  where history_options(@history, @withdraw) <= 1, "only one --withdraw or --history can be given",
-    history_options(@history, @withdraw) == 0 or not (@json or @explain),
+  where history_options(@history, @withdraw, @reject) <= 1,
+    "--withdraw, --reject and --history can't be combined",
+    history_options(@history, @withdraw, @reject) == 0 or not (@json or @explain),
     "--json and --explain are only for a new claim",
-    not (@history and @record), "--history has nothing to record"
+    not (@history and @record), "--history has nothing to record",
+    (@reject is none) == @gift.is_empty(), "--reject and --gift need each other"
 
 Options is cli.Cli {
-  records as "RECORDS", claims as "CLAIMS", on as "--on DATE", withdraw as "--withdraw N"
+  records as "RECORDS",
+  claims as "CLAIMS",
+  on as "--on DATE",
+  withdraw as "--withdraw N",
+  reject as "--reject N",
+  gift as "--gift ID"
 }
 
-// Counts the options that show the history in place of a new claim. One that changes a claim is a
-// list, so that a second use is refused, and doesn't silently replace the first.
-fn history_options(has_history: Bool, withdrawals: [Int]) -> Int {
-  withdrawals.size + if has_history { 1 } else { 0 }
+// Counts the options that show the history in place of a new claim.
+fn history_options(has_history: Bool, withdrawn: Int?, rejected: Int?) -> Int {
+  [has_history, withdrawn is not none, rejected is not none].count(is_given => is_given)
+}
+
+// A repeated option takes its last value. That would silently lose one of two changes, or reject
+// gifts in the wrong claim, so a change is read again with no repeats allowed.
+fn read_options() -> Options {
+  options = cli.read<Options>("topup")
+  if options.withdraw is none and options.reject is none { return options }
+  cli.read<Options>("topup", reject_repeats: true)
 }
 
 type BadFile { name: Text, error: json.Error }
@@ -59,7 +76,7 @@ fn run(options: Options) -> Answer {
   claim if not options.record { io.update never called }
   claim never uses files except [files.read, io.update]
   claim before prepare(_, _, today, days) {
-    if history_options(options.history, options.withdraw) == 0 {
+    if history_options(options.history, options.withdraw, options.reject) == 0 {
       today == options.on and days == options.warn_days
     }
   }
@@ -95,8 +112,10 @@ fn run(options: Options) -> Answer {
 }
 
 fn answer_for(records: Records, past: [Claim], options: Options) -> Answer {
-  if options.withdraw is [number] {
+  if options.withdraw is some(number) {
     :history(withdraw(records, past, number, options.on))
+  } else if options.reject is some(number) {
+    :history(reject(records, past, number, options.gift, options.on))
   } else if options.history {
     :history(history(records, past, options.on))
   } else {
@@ -120,7 +139,7 @@ fn main() -> u8 {
     last cli.read<Options> returned given and identical(given, used)
   }
 
-  options = cli.read<Options>("topup") catch e { return cli.report(e) }
+  options = read_options() catch e { return cli.report(e) }
   answer = run(options) catch e {
     return match e {
       Problem(problem) => io.report(1, "topup: {problem}")

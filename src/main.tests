@@ -672,19 +672,45 @@ test "with no claims, the history is one line" with scenarios {
   with_example(() => expect printed_for([`"gifts": []`], "[]", "--history") == "Held 0.00.\n")
 }
 
+fn expect_wrong_options(options: Str, message: Str) {
+  expect run_command("{preview} {options}") == refusal(2, "{message} (see --help)")
+  expect read_file("claims") == example_claims.utf8_lossy()
+}
+
 test "options that don't go together are refused" with scenarios {
   with_example(() => {
-    (options, message) = each(
-      ("--history --json", "--json and --explain are only for a new claim"),
-      ("--history --explain", "--json and --explain are only for a new claim"),
-      ("--withdraw 1 --record --json", "--json and --explain are only for a new claim"),
-      ("--withdraw 1 --explain", "--json and --explain are only for a new claim"),
-      ("--withdraw 1 --history", "only one --withdraw or --history can be given"),
-      ("--withdraw 2 --withdraw 1 --record", "only one --withdraw or --history can be given"),
-      ("--history --record", "--history has nothing to record"),
+    choices: List<Text> = ["--withdraw 1 --record", "--reject 1 --gift G3", "--history"]
+    for at, first in choices {
+      for second in choices[at + 1..] {
+        expect_wrong_options(
+          "{first} {second}",
+          "--withdraw, --reject and --history can't be combined",
+        )
+      }
+
+      for second in ["--json", "--explain"] {
+        expect_wrong_options("{first} {second}", "--json and --explain are only for a new claim")
+      }
+    }
+  })
+}
+
+test "two changes at once are refused, though a new claim may repeat an option" with scenarios {
+  with_example(() => {
+    expect_wrong_options("--withdraw 2 --withdraw 1 --record", "--withdraw was given twice")
+    expect_wrong_options(
+      "--reject 2 --gift G3 --reject 1 --gift G4 --record",
+      "--reject was given twice",
     )
-    expect run_command("{preview} {options}") == refusal(2, "{message} (see --help)")
-    expect read_file("claims") == example_claims.utf8_lossy()
+    expect run_command("--on 2020-01-01 {preview}") == run_command(preview)
+  })
+}
+
+test "--history takes no --record, and --reject and --gift need each other" with scenarios {
+  with_example(() => {
+    expect_wrong_options("--history --record", "--history has nothing to record")
+    options = each("--reject 1", "--gift G3 --record", "--withdraw 1 --gift G3 --record")
+    expect_wrong_options(options, "--reject and --gift need each other")
   })
 }
 
@@ -773,11 +799,102 @@ test "a run whose output is lost says whether its change was saved" with scenari
 
 test "a change and another run at once act as if one ran after the other" with scenarios {
   with_example(() => {
-    withdrawal = "{record} --withdraw 1"
-    check_concurrent(withdrawal, each(withdrawal, record, "{preview} --history"))
+    change = each("{record} --withdraw 1", "{record} --reject 1 --gift G3")
+    other = each(change, "{record} --reject 1 --gift G4", record, "{preview} --history")
+    check_concurrent(change, other)
   })
 }
 
 test "whatever fails, a change is saved whole or not at all" with scenarios {
-  with_example(() => check_all_or_nothing("{record} --withdraw 1", reads: ["{preview} --history"]))
+  with_example(() => {
+    change = each("--withdraw 1", "--reject 1 --gift G3 --gift G4")
+    check_all_or_nothing("{record} {change}", reads: ["{preview} --history"])
+  })
+}
+
+test "rejected gifts are claimed again only if they qualify and are in time" with scenarios {
+  with_example(() => {
+    write_files(
+      [
+        `"gifts": [{"id": "G1", "donor": "Ann", "date": "2022-03-01", "amount": 40},`,
+        `{"id": "G2", "donor": "Ann", "date": "2022-08-14", "amount": 80},`,
+        `{"id": "G3", "donor": "Ann", "date": "2025-06-01", "amount": 100},`,
+        `{"id": "G4", "donor": "Dev", "date": "2022-09-10", "amount": 60},`,
+        `{"id": "G5", "donor": "Ann", "date": "2026-02-01", "amount": 500}],`,
+        `"declarations": [{"donor": "Ann", "signed": "2022-03-01", "covers_from": "2022-03-01"},`,
+        `{"donor": "Dev", "signed": "2022-09-10", "covers_from": "2022-09-10"}],`,
+        `"refunds": [{"gift": "G3", "amount": 100}],`,
+        `"disallowed": [{"gift": "G4", "note": "paid by a company"}]`,
+      ],
+      `[{"number": 1, "date": "2026-03-30", "additions": [{"gift": "G1", "amount": 10},`
+        + `{"gift": "G2", "amount": 20}, {"gift": "G4", "amount": 15},`
+        + `{"gift": "G3", "amount": 25}, {"gift": "G5", "amount": 125}]}]`,
+    )
+    table = """
+      Claims
+      Claim  Dated        Added  Repaid     Net  Note
+      1      2026-03-30  195.00    0.00  125.00  rejected: G1, G2, G3, G4
+
+      Held 125.00.
+
+      """
+
+    change = "--reject 1 --gift G4 --gift G2 --gift G1 --gift G3 --gift G2"
+    before = read_file("claims")
+    expect run_command("{preview} {change}")
+      == CommandResult { stdout: table + "Not saved: add --record.\n" }
+    expect read_file("claims") == before
+    expect run_command("{record} {change}") == CommandResult { stdout: table }
+    expect (read_file("claims") else "")
+      .replace(" ", "")
+      .replace("\n", "")
+      .contains(`"rejected":[{"gift":"G4","on":"2027-01-09"},{"gift":"G2",`)
+    expect run_command("{preview} --explain") == CommandResult {
+      stdout: """
+        Claim 2, dated 2027-01-09
+
+        Additions
+        Gift  Donor  Given       Amount  Top-up  Note
+        G2    Ann    2022-08-14   80.00   20.00  rejected in claim 1
+
+        Added 20.00, repaid 0.00: 20.00 to receive.
+
+        About to become too old
+        Gift  Donor  Given       Amount  At stake  Note
+        G2    Ann    2022-08-14   80.00     20.00  send this claim by 2027-04-05
+
+        All gifts
+        Gift  Donor  Given       Amount   Earns  Note
+        G1    Ann    2022-03-01   40.00   10.00  qualifies, past its deadline
+        G2    Ann    2022-08-14   80.00   20.00  qualifies
+        G4    Dev    2022-09-10   60.00    0.00  disallowed by the tax office
+        G3    Ann    2025-06-01    0.00    0.00  refunded
+        G5    Ann    2026-02-01  500.00  125.00  qualifies
+
+        """,
+    }
+  })
+}
+
+test "if one gift can't be rejected, none is" with scenarios {
+  with_example(() => {
+    write_repaid_gift()
+    expect_refused(
+      "past claims repay more for gift G1 than they claimed",
+      "--reject 1 --gift G2 --gift G1",
+    )
+    expect_refused("gift G2 has no line in claim 2 to reject", "--reject 2 --gift G1 --gift G2")
+    _ = run_command("{record} --reject 1 --gift G2")
+    expect_refused("gift G2 is already rejected in claim 1", "--reject 1 --gift G2")
+  })
+}
+
+test "a faulty rejection in the claims file is refused, whatever is asked" with scenarios {
+  with_example(() => {
+    rejection = `{ "gift": "G3", "on": "2026-05-01" }`
+    edit_claims(`"number": 1,`, `"number": 1, "rejected": [` + "{rejection}, {rejection}],")
+    message = "gift G3 is already rejected in claim 1"
+    expect_refused(message, each("", "--withdraw 1", "--reject 1 --gift G4"))
+    expect run_command("{preview} --history") == refusal(1, message)
+  })
 }
