@@ -1,7 +1,7 @@
 // Plays generated histories against a slow model, which calls none of the library's code. The model
 // counts in pennies and compares dates as text.
-import /topup { Review, prepare }
-import ./claims { Claim }
+import /topup { Review, prepare, reject, withdraw }
+import ./claims { Claim, Rejection }
 import ./declarations { Declaration }
 import ./entries { Entry }
 import ./gifts { Gift, Records }
@@ -29,7 +29,13 @@ type Step =
   | wait
 
 // What the treasurer does after a step.
-type Filing = sent | not_sent | by_hand(added: HandLines, repaid: HandLines)
+type Filing =
+  | sent
+  | not_sent
+  | by_hand(added: HandLines, repaid: HandLines)
+  | withdrawal(which: Choice)
+  | rejection(which: Choice, lines: [Choice; 2])
+
 type HandLine { gift: Choice, amount: Choice }
 type HandLines = List<HandLine> where it.size <= 3
 
@@ -219,6 +225,39 @@ fn Records.hand_entry(self, line: HandLine) -> Entry? {
 
 fn lines_of(entries: [Entry]) -> Lines { entries.map(each => (each.gift, each.amount.units)) }
 
+fn is_rejected(made: Claim, id: Str) -> Bool {
+  made.rejected is some(list) and list.any(each => each.gift == id)
+}
+
+// The claim as it would be if its dropped lines had never been made.
+fn erased(made: Claim) -> Claim {
+  Claim { number, date, additions, repayments, .. } = made
+  if made.withdrawn is not none { return Claim { number, date } }
+  Claim {
+    number,
+    date,
+    additions: additions.filter(line => not is_rejected(made, line.gift)),
+    repayments: repayments.filter(line => not is_rejected(made, line.gift)),
+  }
+}
+
+fn bank_after(past: [Claim]) -> Map<Text, Int> {
+  var bank = Map<Text, Int>()
+  for made in past.map(erased) {
+    for line in made.additions { bank.get_or_insert(line.gift, 0) += line.amount.units }
+    for line in made.repayments { bank.get_or_insert(line.gift, 0) -= line.amount.units }
+  }
+
+  bank
+}
+
+fn rejection_note(past: [Claim], id: Str) -> Text? {
+  last = try past.last_where(
+    made => made.withdrawn is none and made.additions.any(line => line.gift == id)
+  )
+  if is_rejected(last, id) { "rejected in claim {last.number}" } else { none }
+}
+
 // Twelve dates in order, around the ends of two tax years, the first warning and two deadlines.
 fn dates_for(scheme: Scheme, warning_days: Size) -> List<Text> {
   ends = [2008, 2009, 2008 + scheme.years_to_claim, 2009 + scheme.years_to_claim].map(
@@ -280,6 +319,13 @@ fn History.preview(self) -> (Claim, Map<Text, Int>) {
     at_risk: review.at_risk.map(risk => (risk.gift.id, risk.top_up.units)),
   }
 
+  // But for one note, the whole review is as if the dropped lines had never been made.
+  var plain = prepare(@records, @past.map(erased), day(@today()), @warning_days)
+  for edit line in plain.next_claim.additions {
+    if rejection_note(@past, line.gift) is some(note) { line.note = note }
+  }
+
+  expect review == plain
   (review.next_claim, bank)
 }
 
@@ -288,6 +334,10 @@ fn History.send(edit self) {
   @past.push(next)
   @bank = bank
   expect @review().next_claim.is_empty()
+}
+
+fn History.overdrawn(self, bank: Map<Text, Int>) -> Text? {
+  oldest_first(@records).first_where(given => (bank.get(given.id) else 0) < 0)?.id
 }
 
 // Files a claim that pays no heed to the rules, and may name a gift several times. If it repays
@@ -299,24 +349,78 @@ fn History.file_by_hand(edit self, added: [HandLine], repaid: [HandLine]) {
   var bank = @bank
   for line in additions { bank.get_or_insert(line.gift, 0) += line.amount.units }
   for line in repayments { bank.get_or_insert(line.gift, 0) -= line.amount.units }
-  if oldest_first(@records).first_where(given => (bank.get(given.id) else 0) < 0) is some(given) {
-    expect @review() fails Problem.over_repaid(given.id)
+  if @overdrawn(bank) is some(id) {
+    expect @review() fails Problem.over_repaid(id)
     _ = @past.pop()
   } else {
     @bank = bank
   }
 }
 
+// Has the library withdraw a claim, or else reject the gifts in `ids`.
+fn History.changed(self, number: Int, ids: List<Text>?) -> topup.History {
+  if ids is some(named) {
+    reject(@records, @past, number, named, day(@today()))
+  } else {
+    withdraw(@records, @past, number, day(@today()))
+  }
+}
+
+// Withdraws a claim that has lines, or rejects the gifts of some of them, unless that's refused.
+fn History.drop_lines(edit self, which: Choice, chosen: [Choice; 2]?) {
+  candidates = @past.filter(made => made.additions.size + made.repayments.size > 0)
+  if candidates.is_empty() { return }
+  var made = candidates[candidates.size - 1 - which % candidates.size]
+  (number, lines) = (made.number, made.additions + made.repayments)
+  ids = chosen.map(choices => choices.map(choice => lines[choice % lines.size].gift))
+  if made.withdrawn is not none {
+    expect @changed(number, ids) fails Problem.already_withdrawn(number)
+    return
+  }
+
+  if ids is none { made.withdrawn = day(@today()) }
+  for id in ids else [] {
+    if is_rejected(@past[number - 1], id) {
+      expect @changed(number, ids) fails Problem.already_rejected(number, id)
+      return
+    }
+
+    if not is_rejected(made, id) {
+      made.rejected = (made.rejected else []) + [Rejection { gift: id, on: day(@today()) }]
+    }
+  }
+
+  var past = @past
+  past[number - 1] = made
+  bank = bank_after(past)
+  if @overdrawn(bank) is some(id) {
+    expect @changed(number, ids) fails Problem.over_repaid(id)
+    return
+  }
+
+  shown = @changed(number, ids)
+  expect shown.claims() == past and shown.held.units == bank.values().sum()
+  for at, outcome in shown.outcomes {
+    expect outcome.added.units == past[at].additions.sum(line => line.amount.units)
+    expect outcome.repaid.units == past[at].repayments.sum(line => line.amount.units)
+    expect outcome.net.units == bank_after([past[at]]).values().sum()
+  }
+
+  @past = past
+  @bank = bank
+}
+
 fn History.take_turn(edit self, step: Step, filing: Filing) {
   @take_step(step)
   match filing {
-    :sent => @send()
-    :not_sent => _ = @preview()
-    :by_hand(added, repaid) => {
-      @file_by_hand(added, repaid)
-      _ = @preview()
-    }
+    :sent => return @send()
+    :not_sent => {}
+    :by_hand(added, repaid) => @file_by_hand(added, repaid)
+    :withdrawal(which) => @drop_lines(which, none)
+    :rejection(which, lines) => @drop_lines(which, lines)
   }
+
+  _ = @preview()
 }
 
 test "every claim in a history matches the model's" (
@@ -328,7 +432,7 @@ test "every claim in a history matches the model's" (
   for step in copy opening[..] + steps { history.take_turn(step, :sent) }
 }
 
-test "claims that were made by hand, or never sent, are put right as the model says" (
+test "claims that were made by hand, never sent or dropped are put right as the model says" (
   start: When,
   opening: [(Step, Filing); 12],
   turns: List<(Step, Filing)>,
