@@ -412,6 +412,10 @@ fn History.drop_lines(edit self, which: Choice, chosen: [Choice; 2]?) {
 
 fn History.take_turn(edit self, step: Step, filing: Filing) {
   @take_step(step)
+  @file(filing)
+}
+
+fn History.file(edit self, filing: Filing) {
   match filing {
     :sent => return @send()
     :not_sent => {}
@@ -440,6 +444,18 @@ test "claims that were made by hand, never sent or dropped are put right as the 
   var history = History(sample_scheme(), 90, start)
   for (step, filing) in copy opening[..] + turns { history.take_turn(step, filing) }
   history.send()
+}
+
+// In the histories above, one gift is seldom claimed, dropped and claimed again many times.
+test "two gifts that are claimed and dropped again and again match the model" (
+  filings: [Filing; 30],
+) {
+  var history = History(sample_scheme(), 90, 6)
+  for date in 2..4 {
+    history.take_step(:give(:ann, date, amount: 1, benefit: none))
+  }
+
+  for filing in filings { history.file(filing) }
 }
 
 // The figures that generated schemes are made from.
