@@ -150,6 +150,24 @@ pub fn prepare(
     }
   }
 
+  // Money is only repaid for a gift that was claimed in a line that wasn't dropped.
+  claim if succeeds {
+    every line in result.next_claim.repayments {
+      any made in past {
+        not made.drops(line.gift) and total_for(made.additions, line.gift) > 0
+      }
+    }
+  }
+
+  // A disallowed gift is repaid in full whatever its age, and is in neither warning.
+  claim if succeeds {
+    every ruling in records.disallowed {
+      total_for(result.next_claim.repayments, ruling.gift) == held(past, ruling.gift)
+        and (every warning in result.expiring { warning.gift.id != ruling.gift })
+        and every risk in result.at_risk { risk.gift.id != ruling.gift }
+    }
+  }
+
   // An empty claim is neither sent nor recorded, so it mustn't hide any money.
   claim if succeeds {
     result.next_claim.is_empty() == (result.added == 0 and result.repaid == 0)

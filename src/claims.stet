@@ -27,6 +27,8 @@ pub Claim is Json { is_saved = true }
 pub fn Claim.is_empty(self) -> Bool { @additions.is_empty() and @repayments.is_empty() }
 
 pub fn Claim.rejections(self) -> [Rejection] {
+  claim if @rejected is some(list) { result == list } else { result.is_empty() }
+
   if @rejected is some(list) { list } else { [] }
 }
 
@@ -102,12 +104,14 @@ pub spec fn is_sound_history(past: [Claim], gifts: [Gift], today: Date) -> Bool 
     and every gift in gifts { held(past, gift.id) >= 0 }
 }
 
-// Whether `next` has just the right amounts for one gift. A repayment has no deadline.
+// Whether `next` has just the right amounts for one gift, and they count. A repayment has no
+// deadline.
 pub spec fn corrects(next: Claim, finding: Finding, past: [Claim]) -> Bool {
   id = finding.gift.id
   earned = if finding.verdict is :qualifies { finding.top_up.units } else { 0 }
   shortfall = earned - held(past, id)
-  total_for(next.repayments, id) == max(-shortfall, 0)
+  not next.drops(id)
+    and total_for(next.repayments, id) == max(-shortfall, 0)
     and total_for(next.additions, id)
       == if finding.is_too_old(next.date) { 0 } else { max(shortfall, 0) }
 }

@@ -45,6 +45,12 @@ spec fn cancels_only_donors(records: Records) -> Bool {
   }
 }
 
+spec fn disallows_only_gifts(records: Records) -> Bool {
+  every ruling in records.disallowed {
+    any gift in records.gifts { gift.id == ruling.gift }
+  }
+}
+
 pub spec fn Records.disallows(self, gift: Text) -> Bool {
   any ruling in @disallowed { ruling.gift == gift }
 }
@@ -54,9 +60,7 @@ pub spec fn Records.are_sound(self) -> Bool {
   are_distinct(@gifts)
     and name_only(@refunds, @gifts)
     and name_only(@benefits, @gifts)
-    and (every ruling in @disallowed {
-      any gift in @gifts { gift.id == ruling.gift }
-    })
+    and disallows_only_gifts(self)
     and cancels_only_donors(self)
     and every gift in @gifts {
       total_for(@refunds, gift.id) <= gift.amount.units
@@ -200,6 +204,7 @@ pub fn retest(records: Records, today: Date) -> List<Finding> {
   refunds = Totals(records.refunds, ids)
   benefit_totals = Totals(records.benefits, ids)
   disallowed = disallowed_ids(records.disallowed, ids)
+  prove disallows_only_gifts(records)
   register = Register(records.declarations, records.cancellations)
   var findings = List<Finding>(), yearly = YearlyBenefits { totals: Map() }
   for at, gift in in_order {
@@ -236,7 +241,10 @@ pub fn retest(records: Records, today: Date) -> List<Finding> {
     }
 
     deadline = records.scheme.deadline(gift.date)
-    findings.push(Finding { gift, kept, benefits, top_up, full_top_up, verdict, deadline })
+    found = Finding { gift, kept, benefits, top_up, full_top_up, verdict, deadline }
+    prove has_right_verdict(found, period, so_far.units, records, today)
+    prove is_right(found, findings, records, today)
+    findings.push(found)
   }
 
   findings
@@ -302,6 +310,13 @@ fn check_cancellations(records: Records) {
 
 // A ruling under a mistyped id would leave its gift being claimed.
 fn disallowed_ids(rulings: [Disallowance], known: Set<Text>) -> Set<Text> {
+  claim succeeds == every ruling in rulings { known.has(ruling.gift) }
+  claim if succeeds {
+    every id: Text {
+      result.has(id) == any ruling in rulings { ruling.gift == id }
+    }
+  }
+
   for ruling in rulings {
     if not known.has(ruling.gift) { fail Problem.unknown_disallowed(ruling.gift) }
   }

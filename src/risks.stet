@@ -68,10 +68,13 @@ pub fn gifts_at_risk(
     }
   }
 
+  claim every risk in result { not records.disallows(risk.gift.id) }
+
   scheme = records.scheme
   var used = Map<(Text, Int), Amount>(), at_risk = List<AtRisk>()
   for gift in asked_for { used[(gift.donor, scheme.tax_year(gift.date))] = 0 }
   for at, finding in findings {
+    invariant every risk in at_risk { not records.disallows(risk.gift.id) }
     invariant every donor: Text, year: Int {
       used.has((donor, year)) == is_asked(donor, year, asked_for, scheme)
     }
