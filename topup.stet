@@ -4,12 +4,15 @@ pub module
 import json { Json }
 import time { Date }
 import ./src/bounds { holdings_fit, top_ups_fit }
-import ./src/claims { are_real, corrects, held, is_sound_history, next_claim, total_of_lines }
+import ./src/claims {
+  are_consistent, are_numbered, are_real, corrects, held, is_sound_history, next_claim,
+  none_is_later, total_of_lines,
+}
 import ./src/declarations { is_anonymous, is_covered, no_form_is_anonymous }
 import ./src/entries { Totals, total_for, total_of }
 import ./src/gifts { ids_of, is_oldest_first, is_right, retest }
 import ./src/money { safe_total }
-import ./src/outcomes { find_changeable, tally }
+import ./src/outcomes { any_order_will_do, find_changeable, is_rejection, is_withdrawal, tally }
 import ./src/problems
 import ./src/risks { follows_declaring, gifts_at_risk, losses }
 import ./src/scheme { is_in_time }
@@ -259,11 +262,28 @@ fn needing_declarations(expiring: [Expiring]) -> List<Gift> {
     .map(warning => warning.gift)
 }
 
+// Whether the files would do for a claim, but for the dates of past claims.
+spec fn agree(records: Records, past: [Claim]) -> Bool {
+  records.are_sound() and are_consistent(past, records.gifts)
+}
+
+spec fn are_small(records: Records, past: [Claim]) -> Bool {
+  records.have_safe_totals() and total_of_lines(past) <= safe_total
+}
+
 // Says what became of each past claim. Fails with a Problem if `prepare` would, except that a claim
 // may be dated after `today`.
 pub fn history(records: Records, take past: List<Claim>, today: Date) -> History fails Problem {
+  claim never panics
+  claim terminates
+  claim if succeeds { result.claims() == old past and result.adds_up() }
+  claim if succeeds { agree(records, old past) }
+  claim if agree(records, old past) and are_small(records, old past) { succeeds }
+
   var first_free_day = today
-  for made in past {
+  for at, made in past {
+    invariant none_is_later(past[..at], first_free_day)
+
     if made.withdrawn is none and made.date > first_free_day { first_free_day = made.date }
   }
 
@@ -275,6 +295,18 @@ pub fn history(records: Records, take past: List<Claim>, today: Date) -> History
 // if there's no such claim, it's already withdrawn, or `history` refuses the outcome.
 pub fn withdraw(records: Records, take past: List<Claim>, number: Int, today: Date) -> History
     fails Problem {
+  claim never panics
+  claim terminates
+  claim if succeeds { is_withdrawal(result.claims(), old past, number, today) }
+  claim if succeeds { result.adds_up() and agree(records, result.claims()) }
+  claim every after: List<Claim> {
+    if is_withdrawal(after, old past, number, today)
+        and agree(records, after)
+        and are_small(records, after) {
+      succeeds
+    }
+  }
+
   past[find_changeable(past, number)].withdrawn = today
   history(records, past, today)
 }
@@ -288,8 +320,39 @@ pub fn reject(
   gift_ids: [Text],
   today: Date,
 ) -> History fails Problem {
+  claim never panics
+  claim terminates
+  claim if succeeds {
+    is_rejection(result.claims(), old past, number, gift_ids, today)
+  }
+
+  claim if succeeds { result.adds_up() and agree(records, result.claims()) }
+  claim every after: List<Claim> {
+    if is_rejection(after, old past, number, gift_ids, today)
+        and agree(records, after)
+        and are_small(records, after) {
+      succeeds
+    }
+  }
+
   edit made = past[find_changeable(past, number)]
   added = Set.of(gift_ids).keys().map(id => Rejection { gift: id, on: today })
+  spec fresh = added
+  prove every i in 0..fresh.size {
+    every j in 0..i { fresh[j].gift != fresh[i].gift }
+  }
+
   made.rejected = copy made.rejections() + added
+  prove every after: List<Claim> {
+    if is_rejection(after, old past, number, gift_ids, today) and agree(records, after) {
+      agree(records, past) and total_of_lines(past) == total_of_lines(after)
+    }
+  } by {
+    prove are_numbered(past)
+    prove is_rejection(past, old past, number, gift_ids, today)
+    prove past[number - 1].rejections() == (old past)[number - 1].rejections() + fresh
+    any_order_will_do(past, after, old past, number, gift_ids, today, records.gifts)
+  }
+
   history(records, past, today)
 }

@@ -87,15 +87,22 @@ pub spec fn total_of_lines(past: [Claim]) -> Int {
   past.sum(made => total(made.additions) + total(made.repayments))
 }
 
-spec fn are_in_sequence(past: [Claim], today: Date) -> Bool {
-  every at, made in past {
-    made.number == at + 1 and (made.withdrawn is not none or made.date <= today)
-  }
+pub spec fn are_numbered(past: [Claim]) -> Bool {
+  every at, made in past { made.number == at + 1 }
+}
+
+pub spec fn none_is_later(past: [Claim], today: Date) -> Bool {
+  every made in past { made.withdrawn is not none or made.date <= today }
 }
 
 // Whether these could be all the claims that were made for these gifts, up to today.
 pub spec fn is_sound_history(past: [Claim], gifts: [Gift], today: Date) -> Bool {
-  are_in_sequence(past, today)
+  are_consistent(past, gifts) and none_is_later(past, today)
+}
+
+// Whether these claims agree with themselves and with the gifts, whatever their dates.
+pub spec fn are_consistent(past: [Claim], gifts: [Gift]) -> Bool {
+  are_numbered(past)
     and (every made in past {
       name_only(made.additions, gifts)
         and name_only(made.repayments, gifts)
@@ -247,7 +254,7 @@ fn Balances.new(past: [Claim], known: Set<Text>, today: Date) -> Balances {
     }
   }
 
-  spec is_orderly = are_in_sequence(past, today) and every made in past {
+  spec is_orderly = are_numbered(past) and none_is_later(past, today) and every made in past {
     are_known(made.additions, known)
       and are_known(made.repayments, known)
       and made.has_sound_rejections()
