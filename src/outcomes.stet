@@ -87,22 +87,8 @@ pub proof fn any_order_will_do(
 
   claim are_consistent(ours, gifts) and total_of_lines(ours) == total_of_lines(other)
 
-  (mine, theirs, then) = (ours[number - 1], other[number - 1], before[number - 1])
-  prove theirs.has_sound_rejections()
-  prove every id in ids { then.has_line(id) and not then.rejects(id) }
-  prove mine.has_sound_rejections()
-  prove every id: Text { mine.rejects(id) == (then.rejects(id) or ids.has(id)) }
-  prove every id: Text { theirs.rejects(id) == (then.rejects(id) or ids.has(id)) }
-  prove every at, made in ours {
-    made.number == other[at].number
-      and made.additions == other[at].additions
-      and made.repayments == other[at].repayments
-  }
-
-  prove every id: Text {
-    every at, made in ours { made.drops(id) == other[at].drops(id) }
-  }
-
+  (now, then) = (ours[number - 1], before[number - 1])
+  prove every id: Text { now.rejects(id) == (then.rejects(id) or ids.has(id)) }
   prove every id: Text { claims.held(ours, id) == claims.held(other, id) }
 }
 
