@@ -10,8 +10,9 @@ stet add "$project" station/topup
 cat > src/main.stet <<'END'
 import time { Date }
 import station/topup {
-  Amount, AtRisk, Band, Cancellation, Claim, Declaration, Entry, Expiring, Finding, Gift, Period,
-  Problem, Records, Review, Scheme, Verdict, YearEnd, prepare,
+  Amount, AtRisk, Band, Cancellation, Claim, Declaration, Disallowance, Entry, Expiring, Finding,
+  Gift, History, Outcome, Period, Problem, Records, Rejection, Review, Scheme, Verdict, YearEnd,
+  history, prepare, reject, withdraw,
 }
 
 fn day(text: Str) -> Date { Date.parse(text) else panic("the date is valid") }
@@ -49,6 +50,15 @@ fn main() {
   _ = prepare(records, past, start) catch Problem(problem) {
     Console.print("{problem is :later_claim(1)}: {problem}")
   }
+
+  rejected: History = reject(records, past, 1, ["a"], today)
+  outcome: Outcome = rejected.outcomes[0]
+  rejection: Rejection = outcome.recorded.rejections()[0]
+  Console.print("{rejection.gift} rejected on {rejection.on}: {outcome.added}, net {outcome.net}")
+  withdrawn = withdraw(records, rejected.claims(), 1, today).claims()
+  Console.print("held {history(records, past, start).held}, then {history(records, withdrawn, today).held}")
+  ruled_out = Records { ..records, disallowed: [Disallowance { gift: "a" }] }
+  Console.print("disallowed: repay {prepare(ruled_out, past, today).repaid}")
 }
 END
 stet run src/main.stet > printed
@@ -57,4 +67,7 @@ qualifies, earns 20.00, add 15.00 by 2027-04-05
 at risk: []
 settled: true
 true: the new claim can't be dated before claim 1
+a rejected on 2027-01-01: 5.00, net 0.00
+held 5.00, then 0.00
+disallowed: repay 5.00
 END

@@ -16,6 +16,12 @@ def record(date):
     return review["added"], review["repaid"], len(review["expiring"]), len(review["at_risk"])
 
 
+def held_after(*options):
+    command = [os.environ["PROGRAM"], "records", "claims", "--on", "2026-12-02", *options]
+    done = subprocess.run(command, stdout=subprocess.PIPE, check=True, text=True)
+    return Decimal(done.stdout.splitlines()[-1].removeprefix("Held ").removesuffix("."))
+
+
 def save(name, value):
     with open(name, "w") as file:
         json.dump(value, file)
@@ -67,3 +73,17 @@ records["declarations"] = [
 save("records", records)
 save("claims", [])
 assert record("2026-12-01") == (half * 10, 0, GIFTS, half)
+
+# The tax office turns down one gift of each donor, and rules half of those out for good. The others
+# are claimed again, in a claim that's never sent.
+assert held_after("--history") == half * 10
+turned_down = [f"G{n}" for n in range(half, half + DONORS)]
+gift_options = [f"--gift={gift}" for gift in turned_down]
+assert held_after("--reject", "1", *gift_options, "--record") == (half - DONORS) * 10
+records["disallowed"] = [{"gift": gift} for gift in turned_down[::2]]
+save("records", records)
+again = DONORS // 2
+assert record("2026-12-02") == (again * 10, 0, half + again, half - again)
+assert held_after("--withdraw", "2", "--record") == (half - DONORS) * 10
+assert held_after("--withdraw", "1", "--record") == 0
+assert record("2025-01-01") == ((half - again) * 10, 0, 0, 0)
