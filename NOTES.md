@@ -16,9 +16,9 @@ None.
 8. The gifts shown at risk are just those that would lose their top-up if the listed donors declared
    all their gifts in those tax years.
 9. A warning never changes what is claimed or repaid.
-10. A dropped line, which is one that was rejected or is in a withdrawn claim, counts for nothing. We
-    never repay money that we didn't get, and its gift is claimed and warned of as if the line had
-    never been made.
+10. A dropped line, which is one that was rejected or is in a withdrawn claim, counts for nothing.
+    We never repay money that we didn't get, and its gift is claimed and warned of as if the line
+    had never been made.
 11. Nothing recorded is ever erased or renumbered.
 12. A disallowed gift is never claimed.
 
@@ -37,9 +37,9 @@ None.
 - Only the claim's deadline limits how far a declaration can be backdated.
 - Benefits may equal a limit. Above it the whole gift is disqualified. The limits are those in force
   on the gift's date, and a band is set against what's left of the gift after refunds.
-- Only qualifying gifts use up a donor's yearly limit, oldest first, and on one day in the text order
-  of their ids. So backdating a declaration can disqualify a later gift, even one that was claimed,
-  and even after the deadline. A gift with no benefits always passes.
+- Only qualifying gifts use up a donor's yearly limit, oldest first, and on one day in the text
+  order of their ids. So backdating a declaration can disqualify a later gift, even one that was
+  claimed, and even after the deadline. A gift with no benefits always passes.
 - A gift can be claimed on the day of its deadline. After that its top-up is kept if it still
   qualifies, and repaid if it doesn't.
 - A past claim that took too much or too little for a gift is corrected by the difference. Its date
@@ -58,7 +58,8 @@ None.
 - A gift that's refunded in full or over a benefit limit isn't listed as about to become too old.
   That's so even if declaring an earlier gift would rearrange the yearly limit and let it in.
 - An empty claim isn't recorded, and uses no number.
-- A claim that isn't withdrawn holds back the date of later ones, even if all its lines are rejected.
+- A claim that isn't withdrawn holds back the date of later ones, even if all its lines are
+  rejected.
 - A claim with rejected gifts can still be withdrawn, and keeps its list. A withdrawn claim can't
   have gifts rejected. The date of a withdrawal or a rejection isn't compared with any other.
 - Only the files as they'd be after a withdrawal or a rejection have to be sound, so withdrawing a
@@ -70,10 +71,11 @@ None.
   donor is blank is refused.
 - A declaration from someone with no gift is accepted. So a misspelled name leaves gifts unclaimed,
   or has them repaid, and an unclaimed one is only listed near its deadline or by `--explain`.
+- The history is refused if a claim's total, even a withdrawn one's, is too large to work with.
 - Nothing is prepared if two gifts share an id; a gift is older than the first period or is refunded
-  beyond its amount; a refund, benefit, entry in `disallowed` or line of a past claim, even a dropped
-  one, names an unknown gift; a cancellation names someone with no gift or declaration; past claims
-  aren't numbered 1, 2, 3 and so on, or, without their dropped lines, repay more than they claimed
-  for a gift; a claim that isn't withdrawn is dated after the new one; or a claim's `rejected` names
-  a gift twice, or one that has no line in it. So a gift that was ever claimed has to stay in the
-  records. If it was entered by mistake, set its amount to 0.
+  beyond its amount; a refund, benefit, entry in `disallowed` or line of a past claim, even a
+  dropped one, names an unknown gift; a cancellation names someone with no gift or declaration; past
+  claims aren't numbered 1, 2, 3 and so on, or, without their dropped lines, repay more than they
+  claimed for a gift; a claim that isn't withdrawn is dated after the new one; or a claim's
+  `rejected` names a gift twice, or one that has no line in it. So a gift that was ever claimed has
+  to stay in the records. If it was entered by mistake, set its amount to 0.

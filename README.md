@@ -3,8 +3,8 @@
 A library that corrects a charity's claims for tax top-ups, with a small command that drives it.
 Give it the gifts, declarations, cancellations, refunds, benefits, past claims and the scheme's
 figures. It retests every gift, and returns the next claim, with its additions and repayments, the
-gifts that are about to become too old, and those that a late declaration would put at risk.
-NOTES.md has the finer rules.
+gifts that are about to become too old, and those that a late declaration would put at risk. It also
+records what became of each claim. NOTES.md has the finer rules.
 
 ## The command
 
@@ -48,8 +48,48 @@ its number follows that of the last one you sent.
 
 If you have never claimed, start with a claims file that holds `[]`. `--explain` also lists every
 gift with its verdict, `--json` prints everything as JSON, and `--warn-days N` changes the 90 days'
-warning. The exit code is 1 for faulty contents, 2 for a wrong option or a file that can't be read
-or saved, and 3 if output was lost.
+warning. The exit code is 1 for faulty contents or a change that can't be made, 2 for a wrong
+option or a file that can't be read or saved, and 3 if output was lost.
+
+## What became of a claim
+
+A recorded claim counts as sent and paid in full until you say otherwise. Each of these options
+prints the history of your claims, and makes no new one:
+
+- `--withdraw N` drops every line of claim N, as when it was never sent. Its date no longer holds
+  back later claims.
+- `--reject N --gift ID` drops claim N's additions and repayments for a gift that the tax office
+  turned down. Repeat `--gift` for more.
+- `--history` changes nothing.
+
+Give just one of them, without `--json` or `--explain`. A change is saved only with `--record`:
+
+    tmp/main example/records.json tmp/claims.json --on 2027-02-01 --reject 2 --gift G6
+
+```text
+Claims
+Claim  Dated        Added  Repaid     Net  Note
+1      2026-04-30  165.00    0.00  165.00  stands
+2      2027-01-09   26.37   65.00  -45.00  rejected: G6
+
+Held 120.00.
+Not saved: add --record.
+```
+
+Added and Repaid are as recorded, and Net leaves out dropped lines. Those lines stay in the claims
+file, and their gifts have to stay in the records, but they count for nothing.
+
+**Withdrawing a claim that was really paid has its gifts claimed again,** and its repayments made
+again. No option undoes a change, so look at it without `--record` first.
+
+A rejected gift is claimed again if it qualifies and is in time, with the note `rejected in claim
+N`. If it's ruled out for good, also list it under `disallowed` in the records. It's then never
+claimed, and whatever you still hold for it is repaid. So if the tax office never paid for it,
+reject its line before you make the next claim.
+
+A change is refused if there's no such claim or it's withdrawn, if a gift has no line in it or is
+already rejected there, or if the files would then be refused for a claim, other than for its date.
+So an addition can't be dropped if that leaves more repaid for its gift than was received.
 
 ## Before you ask for a declaration
 
@@ -91,13 +131,15 @@ decimal places. A field marked ? may be left out, and an unknown field is refuse
 | `declarations`? | `donor`, `signed`, `covers_from`, `covers_to`? | Both ends are included. To backdate one, put `covers_from` before `signed`. |
 | `cancellations`? | `donor`, `received`, `applies_from` | Ends the donor's earlier declarations, for gifts from that date on. |
 | `refunds`?, `benefits`? | `gift`, `amount`, `note`? | A gift may have several of each. |
+| `disallowed`? | `gift`, `note`? | The tax office has ruled the gift out for good. It uses none of the yearly limit, and is in neither warning. |
 
 Each past claim has a `number`, a `date`, `additions`? and `repayments`?. Their lines have a `gift`
-and the `amount` of the top-up.
+and the `amount` of the top-up. A claim may also have `withdrawn`?, a date, and `rejected`?, a list
+whose entries have a `gift` and the date it was rejected `on`. Those dates are only for the record.
 
 ## The library
 
-The entry point is `prepare` in topup.stet. It uses no files and no clock, and fails with a
+The main entry point is `prepare` in topup.stet. It uses no files and no clock, and fails with a
 `Problem` if its input contradicts itself. In your own project, run `stet add DIR station/topup`,
 where DIR is this folder, and then:
 
@@ -114,6 +156,10 @@ pub fn make_claim(records: Records, edit past: List<Claim>, today: Date) {
 }
 ```
 
+`history(records, past, today)`, `withdraw(records, past, number, today)` and
+`reject(records, past, number, gift_ids, today)` each return a `History`, with an `Outcome` for each
+claim and the total `held`. To keep a change, use its `claims()` as your past claims from then on.
+
 ## What's proved, and what's tested
 
 **Proved,** for every call of `prepare`:
@@ -126,6 +172,10 @@ pub fn make_claim(records: Records, edit past: List<Claim>, today: Date) {
 - A gift is claimed only if a signed, uncanceled declaration covers its date, its benefits are
   within its band and the donor's yearly limit, and its deadline hasn't passed. Gifts use up the
   yearly limit in order of date and then of id. A gift with no donor is never claimed.
+- A disallowed gift is never claimed, uses none of the yearly limit and is in neither warning. All
+  that's held for it is repaid, whatever its age.
+- What's held for a gift, here and below, leaves out every dropped line. So nothing is repaid for a
+  gift whose additions were all dropped.
 - Each gift has the verdict that the records imply, including the reason why it doesn't qualify.
 - Its top-up is at the rate in force when it was given, on the part that wasn't refunded.
 - For each gift, the claim repays exactly what's held beyond what it earns, and adds exactly what's
@@ -134,14 +184,24 @@ pub fn make_claim(records: Records, edit past: List<Claim>, today: Date) {
 - The claim has the next number, its totals are the sums of its lines, and it counts as empty just
   when it adds nothing and repays nothing.
 - A gift is listed as about to become too old just when its deadline is within the warning period,
-  and either it qualifies and past claims left some of its top-up unclaimed, or it would earn a
-  top-up and lacks only a valid declaration.
+  and either it qualifies and less than its top-up is held, or it would earn a top-up and lacks only
+  a valid declaration.
 - The gifts at risk are just those that would earn less if the listed donors declared all their
   gifts in those tax years, and nothing else changed. Each is there once, in order of date and then
   of id, with all that it earns now. No warning changes what's added or repaid for any gift.
 
-**Proved** of the command: it changes no file without `--record`, and `prepare` gets the date and
-the warning period from its options, with or without `--record`.
+**Proved,** for every call of `history`, `withdraw` and `reject`:
+- It never panics or runs forever.
+- It returns every claim with its number, date, lines and earlier rejections. The only difference is
+  the withdrawal or the rejections that were asked for, with the date that was given.
+- Each claim's totals are the sums of its lines, its net leaves out just the dropped ones, and the
+  total held is the sum of the nets.
+- It refuses a change to a missing or withdrawn claim, and input that, with the change made, has a
+  fault listed at the end of NOTES.md, other than a claim's date. It accepts all else, within the
+  same nine trillion.
+
+**Proved** of the command: it changes no file without `--record`, and for a new claim `prepare` gets
+the date and the warning period from its options, with or without `--record`.
 
 The proofs of `prepare` start from the values that it's given and end at the review. They can't
 tell whether the records are true, or whether the latest claim is missing from the past claims. The
@@ -151,16 +211,17 @@ deadline is applied to the new claim only, so a past claim that was made too lat
 - Which fault a refusal names, the notes on a claim's lines, the order of the lines and of the
   gifts about to become too old, and that a gift is at most once in each of those lists.
 - Reading the options and the files, including the refusal of a misspelled or missing field.
-- The printed report and JSON, including that each Amount is the gift less its refunds, and the exit
-  codes.
-- That `--record` saves the printed claim, whole or not at all, through crashes and simultaneous
-  runs.
+- The printed report, history and JSON, including that each Amount is the gift less its refunds, and
+  the exit codes.
+- That `--record` saves the printed claim or change, and keeps all that was there, whole or not at
+  all, through crashes and simultaneous runs.
 
 Generated histories are compared with a separate model. They vary the scheme and the warning period,
-and include claims that were made by hand or never sent. On drawn gifts, a test also adds the
-declarations that the report asks for, and compares what's lost with what it showed at risk.
-test/large.py makes claims on 200,000 gifts, and test/caller.sh uses the library from another
-project.
+and include claims that were made by hand, never sent, withdrawn or partly rejected. Each review is
+also compared with the one that it would be had the dropped lines never been made. On drawn gifts, a
+test adds the declarations that the report asks for, and compares what's lost with what it showed at
+risk. test/large.py makes and changes claims on 200,000 gifts, and test/caller.sh uses the library
+from another project.
 
 **Checked as it runs:** each value's own limits, such as that an amount isn't negative, that
 periods are in order, and that a declaration or a cancellation has a name. Beyond nine trillion, an
