@@ -1,7 +1,10 @@
 # Notes
 
 ## Open questions
-None.
+- Should `STRAUSS` match `Strauß`, or `YILMAZ` match `Yılmaz`? For now they don't, since `Strauss`
+  and `Yilmaz` would then match too, and may be other people. Such a gift has to be retyped.
+- Should `â` match an `a` followed by a separate accent, which looks the same? And is a zero-width
+  space white space? For now each counts as a difference, since the ticket lists neither.
 
 ## Rules that must always hold
 1. A gift is claimed only if a valid declaration covers its date.
@@ -21,6 +24,10 @@ None.
     had never been made.
 11. Nothing recorded is ever erased or renumbered.
 12. A disallowed gift is never claimed.
+13. Capitals and spacing alone never keep a declaration from covering a gift.
+14. A declaration never covers a gift whose donor's name differs from its own in any other way.
+15. Where each name is written the same way throughout the records, ignoring capitals and spacing
+    changes no answer.
 
 ## Other rules
 - The scheme is shaped like the United Kingdom's Gift Aid, with every figure supplied: a top-up that
@@ -67,15 +74,17 @@ None.
   stand, even later ones.
 - A run makes one change at most. With `--withdraw` or `--reject`, no option but `--gift` can be
   given two values.
-- Donors and gift ids are matched exactly, including case. A declaration or a cancellation whose
-  donor is blank is refused.
+- Names that match are one donor everywhere, or rules 1, 2 and 8 would break. A cancellation under
+  any of them ends the declarations under all, and their gifts share one yearly limit.
+- A declaration or a cancellation whose donor is blank is refused.
+- The report's tables show a tab in a name as `�`, like any control character. The JSON keeps it.
 - A declaration from someone with no gift is accepted. So a misspelled name leaves gifts unclaimed,
   or has them repaid, and an unclaimed one is only listed near its deadline or by `--explain`.
 - The history is refused if a claim's total, even a withdrawn one's, is too large to work with.
 - Nothing is prepared if two gifts share an id; a gift is older than the first period or is refunded
   beyond its amount; a refund, benefit, entry in `disallowed` or line of a past claim, even a
-  dropped one, names an unknown gift; a cancellation names someone with no gift or declaration; past
-  claims aren't numbered 1, 2, 3 and so on, or, without their dropped lines, repay more than they
-  claimed for a gift; a claim that isn't withdrawn is dated after the new one; or a claim's
+  dropped one, names an unknown gift; a cancellation's name matches that of no gift or declaration;
+  past claims aren't numbered 1, 2, 3 and so on, or, without their dropped lines, repay more than
+  they claimed for a gift; a claim that isn't withdrawn is dated after the new one; or a claim's
   `rejected` names a gift twice, or one that has no line in it. So a gift that was ever claimed has
   to stay in the records. If it was entered by mistake, set its amount to 0.
