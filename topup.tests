@@ -107,6 +107,14 @@ test "gifts at risk are in order of date and id, until the deadline passes" {
   expect risks(records, "2025-04-06").is_empty()
 }
 
+test "a gift is at risk from one that has its donor's name written another way" {
+  records = late_signer(
+    [gift("a", "2020-06-01", 10_000, donor: " ANN"), gift("b", "2020-08-01", 10_000)],
+    [entry("a", 300), entry("b", 300)],
+  )
+  expect risks(records) == ["b 2500.00"]
+}
+
 // With a declared, b is pushed out. That lets c in, which leaves no room for d.
 test "a gift that's over the yearly limit now can put a later one at risk" {
   records = late_signer(

@@ -3,6 +3,7 @@ import json { Json }
 import time { Date }
 import ./bounds { nothing_counts_twice, total_among }
 import ./declarations { Cancellation, Cover, Declaration, Register, is_covered }
+import ./donors { Donor }
 import ./entries { Entry, Totals, total, total_for }
 import ./money { Amount, safe_total }
 import ./problems { Problem }
@@ -103,10 +104,10 @@ pub fn Finding.is_too_old(self, today: Date) -> Bool { today > (@deadline else t
 pub fn ids_of(findings: [Finding]) -> Set<Text> { Set.of(findings.map(finding => finding.gift.id)) }
 
 // The benefits that came with a donor's qualifying gifts in a tax year.
-pub spec fn benefits_had(findings: [Finding], scheme: Scheme, donor: Text, year: Int) -> Int {
+pub spec fn benefits_had(findings: [Finding], scheme: Scheme, donor: Donor, year: Int) -> Int {
   findings.sum(
     finding => if finding.verdict is :qualifies
-        and finding.gift.donor == donor
+        and Donor(finding.gift.donor) == donor
         and scheme.tax_year(finding.gift.date) == year {
       finding.benefits.units
     } else {
@@ -119,7 +120,7 @@ pub spec fn benefits_had(findings: [Finding], scheme: Scheme, donor: Text, year:
 pub spec fn is_right(finding: Finding, earlier: [Finding], records: Records, today: Date) -> Bool {
   Finding { gift, kept, benefits, top_up, full_top_up, deadline, .. } = finding
   scheme = records.scheme
-  had = benefits_had(earlier, scheme, gift.donor, scheme.tax_year(gift.date))
+  had = benefits_had(earlier, scheme, Donor(gift.donor), scheme.tax_year(gift.date))
   kept.units == gift.amount.units - total_for(records.refunds, gift.id)
     and benefits.units == total_for(records.benefits, gift.id)
     and deadline == scheme.deadline(gift.date)
@@ -210,11 +211,11 @@ pub fn retest(records: Records, today: Date) -> List<Finding> {
   for at, gift in in_order {
     invariant findings.map(finding => finding.gift) == in_order[..at]
     invariant every i, finding in findings { is_right(finding, findings[..i], records, today) }
-    invariant every donor: Text, year: Int {
+    invariant every donor: Donor, year: Int {
       yearly.of(donor, year).units == benefits_had(findings, records.scheme, donor, year)
     }
 
-    invariant every donor: Text, year: Int {
+    invariant every donor: Donor, year: Int {
       yearly.of(donor, year).units <= total_among(records.benefits, in_order[..at])
     }
 
@@ -225,7 +226,8 @@ pub fn retest(records: Records, today: Date) -> List<Finding> {
     full_top_up = period.top_up(gift.amount) else fail Problem.too_large(gift.id)
     benefits = benefit_totals.of(gift.id)
     year = records.scheme.tax_year(gift.date)
-    so_far = yearly.of(gift.donor, year)
+    donor = Donor(gift.donor)
+    so_far = yearly.of(donor, year)
     verdict = verdict_for(
       is_given: gift.date <= today,
       has_amount: gift.amount > 0,
@@ -237,7 +239,7 @@ pub fn retest(records: Records, today: Date) -> List<Finding> {
     )
     if verdict is :qualifies {
       sum = so_far.checked_add(benefits) else fail Problem.too_large(gift.id)
-      yearly.totals[(gift.donor, year)] = sum
+      yearly.totals[(donor, year)] = sum
     }
 
     deadline = records.scheme.deadline(gift.date)
@@ -255,7 +257,7 @@ pub proof fn yearly_limit_is_kept(
   findings: [Finding],
   records: Records,
   today: Date,
-  donor: Text,
+  donor: Donor,
   year: Int,
   limit: Amount,
 ) {
@@ -293,9 +295,9 @@ table verdict_for(
 }
 
 // The benefits of the gifts that have qualified so far, by donor and tax year.
-type YearlyBenefits { totals: Map<(Text, Int), Amount> }
+type YearlyBenefits { totals: Map<(Donor, Int), Amount> }
 
-fn YearlyBenefits.of(self, donor: Text, year: Int) -> Amount { @totals.get((donor, year)) else 0 }
+fn YearlyBenefits.of(self, donor: Donor, year: Int) -> Amount { @totals.get((donor, year)) else 0 }
 
 // A cancellation under a mistyped name would leave the donor's gifts being claimed.
 fn check_cancellations(records: Records) {

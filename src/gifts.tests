@@ -90,6 +90,14 @@ test "the yearly limit is for one donor's qualifying gifts in one tax year" {
     == [:qualifies, :qualifies, :over_yearly_limit, :qualifies, :over_yearly_limit, :qualifies]
 }
 
+test "a donor has one yearly limit, however their name is written" {
+  var records =
+    records_of([gift("a", "2020-05-01", 10_000), gift("b", "2020-07-01", 10_000, donor: "ANN ")])
+  records.declarations.push(declaration("ANN ", "2020-01-01", "2020-01-01"))
+  records.benefits = [entry("a", 300), entry("b", 300)]
+  expect verdicts(records) == [:qualifies, :over_yearly_limit]
+}
+
 test "backdating a declaration to one gift can put a later one over the yearly limit" {
   var records = records_of([gift("a", "2020-05-01", 10_000), gift("b", "2020-07-01", 10_000)])
   records.declarations = [declaration("ann", "2020-06-01", "2020-06-01")]

@@ -1,6 +1,7 @@
 // Finds the gifts that a late declaration would push over their donor's yearly limit.
 import time { Date }
 import ./declarations { is_anonymous, is_covered, no_form_is_anonymous }
+import ./donors { Donor }
 import ./gifts { Finding, Gift, Records, benefits_had, is_right }
 import ./money { Amount, Money }
 import ./scheme { Scheme }
@@ -11,8 +12,10 @@ pub data AtRisk { gift: Gift, top_up: Amount }
 
 const largest_amount: Amount = Money.units(Int.max_value())
 
-spec fn is_asked(donor: Text, year: Int, asked_for: [Gift], scheme: Scheme) -> Bool {
-  any gift in asked_for { gift.donor == donor and scheme.tax_year(gift.date) == year }
+spec fn is_asked(donor: Donor, year: Int, asked_for: [Gift], scheme: Scheme) -> Bool {
+  any gift in asked_for {
+    Donor(gift.donor) == donor and scheme.tax_year(gift.date) == year
+  }
 }
 
 // Whether `after` is what would be found if the donor of each gift in `asked_for` declared for the
@@ -32,7 +35,7 @@ pub spec fn follows_declaring(
     and after.size == findings.size
     and every at, finding in findings {
       Gift { donor, date, .. } = finding.gift
-      is_added = is_asked(donor, records.scheme.tax_year(date), asked_for, records.scheme)
+      is_added = is_asked(Donor(donor), records.scheme.tax_year(date), asked_for, records.scheme)
         and not is_anonymous(donor)
       after[at].gift == finding.gift
         and is_right(after[at], after[..at], later, today)
@@ -71,18 +74,18 @@ pub fn gifts_at_risk(
   claim every risk in result { not records.disallows(risk.gift.id) }
 
   scheme = records.scheme
-  var used = Map<(Text, Int), Amount>(), at_risk = List<AtRisk>()
-  for gift in asked_for { used[(gift.donor, scheme.tax_year(gift.date))] = 0 }
+  var used = Map<(Donor, Int), Amount>(), at_risk = List<AtRisk>()
+  for gift in asked_for { used[(Donor(gift.donor), scheme.tax_year(gift.date))] = 0 }
   for at, finding in findings {
     invariant every risk in at_risk { not records.disallows(risk.gift.id) }
-    invariant every donor: Text, year: Int {
+    invariant every donor: Donor, year: Int {
       used.has((donor, year)) == is_asked(donor, year, asked_for, scheme)
     }
 
     // `used` follows the years that are asked for, and the other years go as they did before.
-    invariant every after: List<Finding>, later: Records, donor: Text, year: Int {
+    invariant every after: List<Finding>, later: Records, donor: Donor, year: Int {
       if follows_declaring(after, later, findings, records, asked_for, today)
-          and not is_anonymous(donor) {
+          and donor is not :anonymous {
         had = benefits_had(after[..at], scheme, donor, year)
         if used.get((donor, year)) is some(total) {
           total.units == min(had, Int.max_value())
@@ -113,7 +116,7 @@ pub fn gifts_at_risk(
       :over_yearly_limit | :undeclared | :canceled | :qualifies => {}
     }
 
-    edit so_far = used.get((gift.donor, scheme.tax_year(gift.date))) else continue
+    edit so_far = used.get((Donor(gift.donor), scheme.tax_year(gift.date))) else continue
     period = scheme.period_on(gift.date) else panic("a gift that has a finding has a period")
     if period.has_room(so_far, benefits) {
       // A warning mustn't stop the claim, so this can't fail. Like any total that's too large to
@@ -138,7 +141,7 @@ spec fn is_rejudged(
   now = findings.get(at) else return false
   then = after.get(at) else return false
   period = scheme.period_on(now.gift.date) else return false
-  (donor, year) = (now.gift.donor, scheme.tax_year(now.gift.date))
+  (donor, year) = (Donor(now.gift.donor), scheme.tax_year(now.gift.date))
   had = benefits_had(after[..at], scheme, donor, year)
   fits_year = if period.yearly_benefit_limit is some(limit) {
     now.benefits == 0 or had + now.benefits.units <= limit.units
@@ -147,7 +150,7 @@ spec fn is_rejudged(
   then.gift == now.gift
     and then.benefits == now.benefits
     and then.top_up == now.top_up
-    and if is_anonymous(donor) {
+    and if donor is :anonymous {
       now.verdict is not :qualifies
     } else if is_asked(donor, year, asked_for, scheme) {
       (then.verdict is :qualifies)
