@@ -1,6 +1,7 @@
 // Decides whether a donor's declarations cover a gift.
 import json { Json }
 import time { Date }
+import ./donors { Donor }
 
 // Who signed a form. A blank name would match every gift that has no donor.
 pub type Signer = Text where not it.is_blank(), "can't be blank"
@@ -23,17 +24,17 @@ pub type Cover = covered | canceled | undeclared
 pub spec fn is_covered(
   declarations: [Declaration],
   cancellations: [Cancellation],
-  donor: Text,
+  donor: Donor,
   date: Date,
   today: Date,
 ) -> Bool {
   any form in declarations {
-    form.donor == donor
+    Donor(form.donor) == donor
       and form.signed <= today
       and form.covers_from <= date
       and (if form.covers_to is some(last) { date <= last })
       and every notice in cancellations {
-        notice.donor != donor or notice.received < form.signed or date < notice.applies_from
+        Donor(notice.donor) != donor or notice.received < form.signed or date < notice.applies_from
       }
   }
 }
@@ -49,8 +50,8 @@ pub proof fn no_form_is_anonymous(declarations: [Declaration]) {
 
 // Everyone's declarations and cancellations, by donor.
 pub type Register {
-  declarations: Map<Text, List<Declaration>>,
-  cancellations: Map<Text, List<Cancellation>>,
+  declarations: Map<Donor, List<Declaration>>,
+  cancellations: Map<Donor, List<Cancellation>>,
 }
 
 pub spec fn Register.holds(
@@ -58,10 +59,10 @@ pub spec fn Register.holds(
   declarations: [Declaration],
   cancellations: [Cancellation],
 ) -> Bool {
-  every donor: Text {
-    (@declarations.get(donor) else []) == declarations.filter(form => form.donor == donor)
+  every donor: Donor {
+    (@declarations.get(donor) else []) == declarations.filter(form => Donor(form.donor) == donor)
       and (@cancellations.get(donor) else [])
-        == cancellations.filter(notice => notice.donor == donor)
+        == cancellations.filter(notice => Donor(notice.donor) == donor)
   }
 }
 
@@ -69,12 +70,12 @@ pub fn Register.new(declarations: [Declaration], cancellations: [Cancellation]) 
   claim result.holds(declarations, cancellations)
 
   Register {
-    declarations: declarations.group_by(form => form.donor),
-    cancellations: cancellations.group_by(notice => notice.donor),
+    declarations: declarations.group_by(form => Donor(form.donor)),
+    cancellations: cancellations.group_by(notice => Donor(notice.donor)),
   }
 }
 
-pub fn Register.cover(self, donor: Text, date: Date, today: Date) -> Cover {
+pub fn Register.cover(self, donor: Donor, date: Date, today: Date) -> Cover {
   claim every declarations: List<Declaration>, cancellations: List<Cancellation> {
     if @holds(declarations, cancellations) {
       (result is :covered) == is_covered(declarations, cancellations, donor, date, today)

@@ -2,7 +2,7 @@ import json
 import ./samples { cancellation, day, declaration }
 
 fn Register.ann(self, date: Str, today: Str = "2030-01-01") -> Cover {
-  @cover("ann", day(date), day(today))
+  @cover(Donor("ann"), day(date), day(today))
 }
 
 test "a declaration covers its own donor, from its first day to its last" {
@@ -16,7 +16,7 @@ test "a declaration covers its own donor, from its first day to its last" {
   expect register.ann("2020-03-01") == :covered
   expect register.ann("2020-12-31") == :covered
   expect register.ann("2021-01-01") == :undeclared
-  expect register.cover("cat", day("2020-06-01"), day("2030-01-01")) == :undeclared
+  expect register.cover(Donor("cat"), day("2020-06-01"), day("2030-01-01")) == :undeclared
 }
 
 test "a backdated declaration counts from the day it's signed" {
@@ -48,6 +48,20 @@ test "only a declaration signed after the day of a cancellation outlasts it" {
   register = Register([next_day, same_day], notices)
   expect register.ann("2021-12-31") == :canceled
   expect register.ann("2022-01-01") == :covered
+}
+
+test "forms count together, however each has the donor's name" {
+  register = Register(
+    [
+      declaration("Ann ", "2020-01-01", "2020-01-01"),
+      declaration("aNN", "2024-01-01", "2023-01-01"),
+    ],
+    [cancellation("\tANN", "2022-01-01", "2022-01-01")],
+  )
+  expect register.ann("2019-12-31") == :undeclared
+  expect register.ann("2021-12-31") == :covered
+  expect register.ann("2022-01-01") == :canceled
+  expect register.ann("2023-01-01") == :covered
 }
 
 test "a declaration can't end before it starts" {

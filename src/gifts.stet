@@ -41,8 +41,8 @@ pub spec fn are_distinct(gifts: [Gift]) -> Bool {
 
 spec fn cancels_only_donors(records: Records) -> Bool {
   every notice in records.cancellations {
-    (any gift in records.gifts { gift.donor == notice.donor })
-      or (any form in records.declarations { form.donor == notice.donor })
+    (any gift in records.gifts { Donor(gift.donor) == Donor(notice.donor) })
+      or (any form in records.declarations { Donor(form.donor) == Donor(notice.donor) })
   }
 }
 
@@ -152,8 +152,8 @@ spec fn has_right_verdict(
 
   is_allowed = is_given and kept > 0 and not records.disallows(gift.id)
   is_eligible = is_allowed and fits_band and fits_year
-  was_signed = is_covered(declarations, [], gift.donor, gift.date, today)
-  is_declared = is_covered(declarations, cancellations, gift.donor, gift.date, today)
+  was_signed = is_covered(declarations, [], Donor(gift.donor), gift.date, today)
+  is_declared = is_covered(declarations, cancellations, Donor(gift.donor), gift.date, today)
   match finding.verdict {
     :not_yet_given => not is_given
     :nothing_given => is_given and gift.amount == 0
@@ -235,7 +235,7 @@ pub fn retest(records: Records, today: Date) -> List<Finding> {
       is_allowed: not disallowed.has(gift.id),
       fits_band: period.allows_benefits(kept, benefits),
       fits_year: period.has_room(so_far, benefits),
-      cover: register.cover(gift.donor, gift.date, today),
+      cover: register.cover(donor, gift.date, today),
     )
     if verdict is :qualifies {
       sum = so_far.checked_add(benefits) else fail Problem.too_large(gift.id)
@@ -303,10 +303,12 @@ fn YearlyBenefits.of(self, donor: Donor, year: Int) -> Amount { @totals.get((don
 fn check_cancellations(records: Records) {
   claim succeeds == cancels_only_donors(records)
 
-  donors =
-    Set.of(records.gifts.map(gift => gift.donor) + records.declarations.map(form => form.donor))
+  donors = Set.of(
+    records.gifts.map(gift => Donor(gift.donor))
+      + records.declarations.map(form => Donor(form.donor))
+  )
   for notice in records.cancellations {
-    if not donors.has(notice.donor) { fail Problem.unknown_donor(notice.donor) }
+    if not donors.has(Donor(notice.donor)) { fail Problem.unknown_donor(notice.donor) }
   }
 }
 

@@ -93,7 +93,6 @@ test "the yearly limit is for one donor's qualifying gifts in one tax year" {
 test "a donor has one yearly limit, however their name is written" {
   var records =
     records_of([gift("a", "2020-05-01", 10_000), gift("b", "2020-07-01", 10_000, donor: "ANN ")])
-  records.declarations.push(declaration("ANN ", "2020-01-01", "2020-01-01"))
   records.benefits = [entry("a", 300), entry("b", 300)]
   expect verdicts(records) == [:qualifies, :over_yearly_limit]
 }
@@ -127,8 +126,12 @@ test "a cancellation has to name someone with a gift or a declaration" {
   records.cancellations =
     ["ann", "bob"].map(donor => cancellation(donor, "2021-01-01", "2020-01-01"))
   expect verdicts(records) == [:undeclared]
-  records.cancellations.push(cancellation("Ann", "2021-01-01", "2020-01-01"))
-  expect verdicts(records) fails Problem.unknown_donor("Ann")
+  records.cancellations += ["Ann", " BOB"].map(
+    donor => cancellation(donor, "2021-01-01", "2020-01-01")
+  )
+  expect verdicts(records) == [:undeclared]
+  records.cancellations.push(cancellation("Anne ", "2021-01-01", "2020-01-01"))
+  expect verdicts(records) fails Problem.unknown_donor("Anne ")
 }
 
 test "being disallowed ranks straight after being refunded" {

@@ -1,6 +1,6 @@
 // Finds the gifts that a late declaration would push over their donor's yearly limit.
 import time { Date }
-import ./declarations { is_anonymous, is_covered, no_form_is_anonymous }
+import ./declarations { is_covered, no_form_is_anonymous }
 import ./donors { Donor }
 import ./gifts { Finding, Gift, Records, benefits_had, is_right }
 import ./money { Amount, Money }
@@ -34,9 +34,9 @@ pub spec fn follows_declaring(
     and later.disallowed == records.disallowed
     and after.size == findings.size
     and every at, finding in findings {
-      Gift { donor, date, .. } = finding.gift
-      is_added = is_asked(Donor(donor), records.scheme.tax_year(date), asked_for, records.scheme)
-        and not is_anonymous(donor)
+      (donor, date) = (Donor(finding.gift.donor), finding.gift.date)
+      is_added = is_asked(donor, records.scheme.tax_year(date), asked_for, records.scheme)
+        and donor is not :anonymous
       after[at].gift == finding.gift
         and is_right(after[at], after[..at], later, today)
         and is_covered(later.declarations, later.cancellations, donor, date, today)
