@@ -19,10 +19,18 @@ type When = Int where 0 <= it < 12
 type Choice = Int where 0 <= it < 6
 type Donor = ann | bob
 
+// Each donor's name, in all the ways that it's written. Only a space tells the two apart.
+const names: List<List<Text>> = [
+  ["Siân Rees", "SIÂN REES", "siân rees", " Siân Rees", "Siân  Rees\t", "SIÂN\u{a0}Rees"],
+  ["SiânRees", "SIÂNREES", "siânrees", "\u{a0}SiânRees", "SiânRees ", "\tSIÂNRees  "],
+]
+
+type Name { donor: Donor, spelling: Choice }
+
 type Step =
-  | give(Donor, Choice, amount: Choice, benefit: Choice?)
-  | declare(Donor, signed: When, from: Choice, to: Choice?)
-  | cancel(Donor, received: When, from: Choice)
+  | give(Name, Choice, amount: Choice, benefit: Choice?)
+  | declare(Name, signed: When, from: Choice, to: Choice?)
+  | cancel(Name, received: When, from: Choice)
   | thank(gift: Choice, value: Choice)
   | refund(gift: Choice, amount: Choice)
   | disallow(gift: Choice)
@@ -41,6 +49,12 @@ type HandLines = List<HandLine> where it.size <= 3
 
 // Each gift's id, with an amount in pennies.
 type Lines = List<(Text, Int)>
+
+fn Name.written(self) -> Text { names[Int(@donor)][@spelling] }
+
+fn is_same(name: Text, other: Text) -> Bool {
+  names.any(spellings => spellings.has(name) and spellings.has(other))
+}
 
 fn pennies_for(entries: [Entry], id: Str) -> Int {
   entries.filter(each => each.gift == id).sum(each => each.amount.units)
@@ -90,13 +104,13 @@ fn benefit_limit(terms: Period, kept: Int) -> Int {
 fn is_declared(records: Records, given: Gift, today: Str) -> Bool {
   records.declarations.any(form => {
     is_canceled = records.cancellations.any(notice => {
-      notice.donor == form.donor
+      is_same(notice.donor, form.donor)
         and notice.received >= form.signed
         and notice.applies_from <= given.date
     })
 
     has_ended = form.covers_to is some(last) and last < given.date
-    form.donor == given.donor
+    is_same(form.donor, given.donor)
       and "{form.signed}" <= today
       and form.covers_from <= given.date
       and not has_ended
@@ -113,7 +127,8 @@ fn is_sound(records: Records, given: Gift, qualified: [Gift], today: Str) -> Boo
   terms = terms_of(scheme, given)
   had = qualified
     .filter(
-      other => other.donor == given.donor and year_of(scheme, other) == year_of(scheme, given)
+      other => is_same(other.donor, given.donor)
+        and year_of(scheme, other) == year_of(scheme, given)
     )
     .sum(other => pennies_for(records.benefits, other.id))
   is_over_year =
@@ -121,9 +136,9 @@ fn is_sound(records: Records, given: Gift, qualified: [Gift], today: Str) -> Boo
   "{given.date}" <= today and kept > 0 and value <= benefit_limit(terms, kept) and not is_over_year
 }
 
-fn is_stranger(records: Records, donor: Str) -> Bool {
-  records.gifts.all(given => given.donor != donor)
-    and records.declarations.all(form => form.donor != donor)
+fn is_stranger(records: Records, donor: Text) -> Bool {
+  records.gifts.all(given => not is_same(given.donor, donor))
+    and records.declarations.all(form => not is_same(form.donor, donor))
 }
 
 fn oldest_first(records: Records) -> List<Gift> {
@@ -137,7 +152,8 @@ fn losses_of(records: Records, qualified: [Gift], listed: [Gift], today: Str) ->
   var would_qualify = List<Gift>()
   for given in oldest_first(records) {
     is_supposed = listed.any(
-      other => other.donor == given.donor and year_of(scheme, other) == year_of(scheme, given)
+      other => is_same(other.donor, given.donor)
+        and year_of(scheme, other) == year_of(scheme, given)
     )
     is_covered = is_supposed or is_declared(records, given, today)
     if is_covered and is_sound(records, given, would_qualify, today) { would_qualify.push(given) }
@@ -197,17 +213,17 @@ fn part(id: Str, choice: Choice) -> Entry { entry(id, Money.units(part_pennies[c
 
 fn Records.apply(edit self, step: Step, dates: [Text]) {
   match step {
-    :give(donor, date, amount, benefit) => {
+    :give(name, date, amount, benefit) => {
       id = "g{@gifts.size}"
-      @gifts.insert(0, gift(id, dates[date], Money.units(gift_pennies[amount]), donor.name))
+      @gifts.insert(0, gift(id, dates[date], Money.units(gift_pennies[amount]), name.written()))
       if benefit is some(value) { @benefits.push(part(id, value)) }
     }
-    :declare(donor, signed, from, to) => @declarations.push(Declaration {
-      ..declaration(donor.name, dates[signed], dates[from]),
+    :declare(name, signed, from, to) => @declarations.push(Declaration {
+      ..declaration(name.written(), dates[signed], dates[from]),
       covers_to: to.map(last => day(dates[max(from, last)])),
     })
-    :cancel(donor, received, from) =>
-      @cancellations.push(cancellation(donor.name, dates[received], dates[from]))
+    :cancel(name, received, from) =>
+      @cancellations.push(cancellation(name.written(), dates[received], dates[from]))
     :thank(which, value) => if @pick(which) is some(id) { @benefits.push(part(id, value)) }
     :refund(which, amount) => if @pick(which) is some(id) { @refunds.push(part(id, amount)) }
     :disallow(which) => if @pick(which) is some(id) { @disallowed.push(ruling(id)) }
@@ -285,7 +301,7 @@ type History {
 
 fn History.new(scheme: Scheme, warning_days: Size, start: When) -> History {
   dates = dates_for(scheme, warning_days)
-  declarations = [declaration("ann", dates[0], dates[2])]
+  declarations = [declaration(names[0][0], dates[0], dates[2])]
   History { records: Records { scheme, gifts: [], declarations }, warning_days, dates, now: start }
 }
 
@@ -452,7 +468,7 @@ test "two gifts that are claimed and dropped again and again match the model" (
 ) {
   var history = History(sample_scheme(), 90, 6)
   for date in 2..4 {
-    history.take_step(:give(:ann, date, amount: 1, benefit: none))
+    history.take_step(:give(Name { donor: :ann, spelling: date }, date, amount: 1, benefit: none))
   }
 
   for filing in filings { history.file(filing) }

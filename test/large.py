@@ -27,8 +27,13 @@ def save(name, value):
         json.dump(value, file)
 
 
+def name_on(gift):
+    """Each donor's gifts have their name in three ways, none of which is the declaration's."""
+    return ["SIÂN REES {}", " siân  rees {}", "Siân\u00a0Rees\t{} "][gift % 3].format(gift % DONORS)
+
+
 def declaration(donor):
-    return {"donor": f"D{donor}", "signed": "2024-01-01", "covers_from": "2022-01-01"}
+    return {"donor": f"Siân Rees {donor}", "signed": "2024-01-01", "covers_from": "2022-01-01"}
 
 
 # Each gift of 40 earns 10, and at first only the even donors have declared.
@@ -41,7 +46,7 @@ records = {
         ],
     },
     "gifts": [
-        {"id": f"G{n}", "donor": f"D{n % DONORS}", "date": f"2022-{n % 12 + 1:02}-15", "amount": 40}
+        {"id": f"G{n}", "donor": name_on(n), "date": f"2022-{n % 12 + 1:02}-15", "amount": 40}
         for n in range(GIFTS)
     ],
     "declarations": [declaration(donor) for donor in range(0, DONORS, 2)],
