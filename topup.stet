@@ -9,7 +9,7 @@ import ./src/claims {
   none_is_later, total_of_lines,
 }
 import ./src/declarations { is_anonymous, is_covered, no_form_is_anonymous }
-import ./src/donors { Donor }
+import ./src/donors { donor_of }
 import ./src/entries { Totals, total_for, total_of }
 import ./src/gifts { ids_of, is_oldest_first, is_right, retest }
 import ./src/money { safe_total }
@@ -68,7 +68,13 @@ spec fn may_be_claimed(gift: Gift, records: Records, today: Date) -> Bool {
     and not is_anonymous(gift.donor)
     and not records.disallows(gift.id)
     and is_in_time(records.scheme, gift.date, today)
-    and is_covered(records.declarations, records.cancellations, Donor(gift.donor), gift.date, today)
+    and is_covered(
+      records.declarations,
+      records.cancellations,
+      donor_of(gift.donor),
+      gift.date,
+      today,
+    )
     and total_for(records.refunds, gift.id) < gift.amount.units
 }
 

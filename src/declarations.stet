@@ -1,7 +1,7 @@
 // Decides whether a donor's declarations cover a gift.
 import json { Json }
 import time { Date }
-import ./donors { Donor }
+import ./donors { Donor, donor_of }
 
 // Who signed a form. A blank name would match every gift that has no donor.
 pub type Signer = Text where not it.is_blank(), "can't be blank"
@@ -29,12 +29,14 @@ pub spec fn is_covered(
   today: Date,
 ) -> Bool {
   any form in declarations {
-    Donor(form.donor) == donor
+    donor_of(form.donor) == donor
       and form.signed <= today
       and form.covers_from <= date
       and (if form.covers_to is some(last) { date <= last })
       and every notice in cancellations {
-        Donor(notice.donor) != donor or notice.received < form.signed or date < notice.applies_from
+        donor_of(notice.donor) != donor
+          or notice.received < form.signed
+          or date < notice.applies_from
       }
   }
 }
@@ -60,9 +62,9 @@ pub spec fn Register.holds(
   cancellations: [Cancellation],
 ) -> Bool {
   every donor: Donor {
-    (@declarations.get(donor) else []) == declarations.filter(form => Donor(form.donor) == donor)
+    (@declarations.get(donor) else []) == declarations.filter(form => donor_of(form.donor) == donor)
       and (@cancellations.get(donor) else [])
-        == cancellations.filter(notice => Donor(notice.donor) == donor)
+        == cancellations.filter(notice => donor_of(notice.donor) == donor)
   }
 }
 

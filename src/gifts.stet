@@ -3,7 +3,7 @@ import json { Json }
 import time { Date }
 import ./bounds { nothing_counts_twice, total_among }
 import ./declarations { Cancellation, Cover, Declaration, Register, is_covered }
-import ./donors { Donor }
+import ./donors { Donor, donor_of }
 import ./entries { Entry, Totals, total, total_for }
 import ./money { Amount, safe_total }
 import ./problems { Problem }
@@ -41,8 +41,8 @@ pub spec fn are_distinct(gifts: [Gift]) -> Bool {
 
 spec fn cancels_only_donors(records: Records) -> Bool {
   every notice in records.cancellations {
-    (any gift in records.gifts { Donor(gift.donor) == Donor(notice.donor) })
-      or (any form in records.declarations { Donor(form.donor) == Donor(notice.donor) })
+    (any gift in records.gifts { donor_of(gift.donor) == donor_of(notice.donor) })
+      or (any form in records.declarations { donor_of(form.donor) == donor_of(notice.donor) })
   }
 }
 
@@ -107,7 +107,7 @@ pub fn ids_of(findings: [Finding]) -> Set<Text> { Set.of(findings.map(finding =>
 pub spec fn benefits_had(findings: [Finding], scheme: Scheme, donor: Donor, year: Int) -> Int {
   findings.sum(
     finding => if finding.verdict is :qualifies
-        and Donor(finding.gift.donor) == donor
+        and donor_of(finding.gift.donor) == donor
         and scheme.tax_year(finding.gift.date) == year {
       finding.benefits.units
     } else {
@@ -120,7 +120,7 @@ pub spec fn benefits_had(findings: [Finding], scheme: Scheme, donor: Donor, year
 pub spec fn is_right(finding: Finding, earlier: [Finding], records: Records, today: Date) -> Bool {
   Finding { gift, kept, benefits, top_up, full_top_up, deadline, .. } = finding
   scheme = records.scheme
-  had = benefits_had(earlier, scheme, Donor(gift.donor), scheme.tax_year(gift.date))
+  had = benefits_had(earlier, scheme, donor_of(gift.donor), scheme.tax_year(gift.date))
   kept.units == gift.amount.units - total_for(records.refunds, gift.id)
     and benefits.units == total_for(records.benefits, gift.id)
     and deadline == scheme.deadline(gift.date)
@@ -152,8 +152,8 @@ spec fn has_right_verdict(
 
   is_allowed = is_given and kept > 0 and not records.disallows(gift.id)
   is_eligible = is_allowed and fits_band and fits_year
-  was_signed = is_covered(declarations, [], Donor(gift.donor), gift.date, today)
-  is_declared = is_covered(declarations, cancellations, Donor(gift.donor), gift.date, today)
+  was_signed = is_covered(declarations, [], donor_of(gift.donor), gift.date, today)
+  is_declared = is_covered(declarations, cancellations, donor_of(gift.donor), gift.date, today)
   match finding.verdict {
     :not_yet_given => not is_given
     :nothing_given => is_given and gift.amount == 0

@@ -1,7 +1,7 @@
 // Finds the gifts that a late declaration would push over their donor's yearly limit.
 import time { Date }
 import ./declarations { is_covered, no_form_is_anonymous }
-import ./donors { Donor }
+import ./donors { Donor, donor_of }
 import ./gifts { Finding, Gift, Records, benefits_had, is_right }
 import ./money { Amount, Money }
 import ./scheme { Scheme }
@@ -14,7 +14,7 @@ const largest_amount: Amount = Money.units(Int.max_value())
 
 spec fn is_asked(donor: Donor, year: Int, asked_for: [Gift], scheme: Scheme) -> Bool {
   any gift in asked_for {
-    Donor(gift.donor) == donor and scheme.tax_year(gift.date) == year
+    donor_of(gift.donor) == donor and scheme.tax_year(gift.date) == year
   }
 }
 
@@ -34,7 +34,7 @@ pub spec fn follows_declaring(
     and later.disallowed == records.disallowed
     and after.size == findings.size
     and every at, finding in findings {
-      (donor, date) = (Donor(finding.gift.donor), finding.gift.date)
+      (donor, date) = (donor_of(finding.gift.donor), finding.gift.date)
       is_added = is_asked(donor, records.scheme.tax_year(date), asked_for, records.scheme)
         and donor is not :anonymous
       after[at].gift == finding.gift
@@ -141,7 +141,7 @@ spec fn is_rejudged(
   now = findings.get(at) else return false
   then = after.get(at) else return false
   period = scheme.period_on(now.gift.date) else return false
-  (donor, year) = (Donor(now.gift.donor), scheme.tax_year(now.gift.date))
+  (donor, year) = (donor_of(now.gift.donor), scheme.tax_year(now.gift.date))
   had = benefits_had(after[..at], scheme, donor, year)
   fits_year = if period.yearly_benefit_limit is some(limit) {
     now.benefits == 0 or had + now.benefits.units <= limit.units
