@@ -303,10 +303,18 @@ fn YearlyBenefits.of(self, donor: Donor, year: Int) -> Amount { @totals.get((don
 fn check_cancellations(records: Records) {
   claim succeeds == cancels_only_donors(records)
 
-  donors = Set.of(
-    records.gifts.map(gift => Donor(gift.donor))
-      + records.declarations.map(form => Donor(form.donor))
-  )
+  names =
+    Set.of(records.gifts.map(gift => gift.donor) + records.declarations.map(form => form.donor))
+  donors = Set.of(names.map(name => Donor(name)))
+  prove every donor: Donor {
+    donors.has(donor) == any name in names { donor_of(name) == donor }
+  }
+
+  prove every name in names {
+    (any gift in records.gifts { gift.donor == name })
+      or (any form in records.declarations { form.donor == name })
+  }
+
   for notice in records.cancellations {
     if not donors.has(Donor(notice.donor)) { fail Problem.unknown_donor(notice.donor) }
   }
