@@ -53,10 +53,11 @@ pub proof fn donors_match_by_words(name: Text, other: Text) {
   spec (chars, others) = (without_capitals(name), without_capitals(other))
   claim (donor_of(name) == donor_of(other)) == (words_in(chars) == words_in(others))
 
+  // Each name's key gives its words, and its words give its key.
   tidying_keeps_words(chars)
-  tidying_keeps_words(others)
+  tidying_keeps_words(others)  // the same for the other name
   tidying_keeps_only_words(chars)
-  tidying_keeps_only_words(others)
+  tidying_keeps_only_words(others)  // the same for the other name
 }
 
 // The runs of characters that aren't white space.
