@@ -137,6 +137,25 @@ Each past claim has a `number`, a `date`, `additions`? and `repayments`?. Their 
 and the `amount` of the top-up. A claim may also have `withdrawn`?, a date, and `rejected`?, a list
 whose entries have a `gift` and the date it was rejected `on`. Those dates are only for the record.
 
+## How names are matched
+
+Two names are the same donor if they differ only in:
+
+- Capital and small letters, accented ones included. `SIÂN REES` matches `Siân Rees`.
+- White space at the start or the end.
+- How much white space, and what kind, stands between two words. Spaces, tabs and non-breaking
+  spaces are all white space.
+
+Any other difference counts. `AnnLee`, `Ann-Lee`, `A. Lee` and `Lee Ann` don't match `Ann Lee`,
+`Sian` doesn't match `Siân`, and `STRAUSS` doesn't match `Strauß`. A blank name matches nothing.
+
+A donor's declarations, cancellations and yearly limit on benefits apply to all of their gifts,
+however the name is written on each. **So two people with matching names need something added, such
+as a postcode, to tell them apart.** Add it on their gifts, declarations and cancellations alike.
+
+The report and the JSON show each gift's donor as it's written on that gift, and the records file is
+never rewritten. Gift ids are matched exactly, so `G1` and `g1` are different gifts.
+
 ## The library
 
 The main entry point is `prepare` in topup.stet. It uses no files and no clock, and fails with a
@@ -172,6 +191,9 @@ claim and the total `held`. To keep a change, use its `claims()` as your past cl
 - A gift is claimed only if a signed, uncanceled declaration covers its date, its benefits are
   within its band and the donor's yearly limit, and its deadline hasn't passed. Gifts use up the
   yearly limit in order of date and then of id. A gift with no donor is never claimed.
+- Two names that aren't blank are the same donor just when they have the same words in the same
+  order, capitals aside. That holds for declarations, cancellations, the yearly limit and the gifts
+  at risk.
 - A disallowed gift is never claimed, uses none of the yearly limit and is in neither warning. All
   that's held for it is repaid, whatever its age.
 - What's held for a gift, here and below, leaves out every dropped line. So nothing is repaid for a
@@ -210,18 +232,20 @@ deadline is applied to the new claim only, so a past claim that was made too lat
 **Only tested:**
 - Which fault a refusal names, the notes on a claim's lines, the order of the lines and of the
   gifts about to become too old, and that a gift is at most once in each of those lists.
+- Which characters are white space, and which are capitals of which. Both come from Unicode's
+  tables.
 - Reading the options and the files, including the refusal of a misspelled or missing field.
 - The printed report, history and JSON, including that each Amount is the gift less its refunds, and
   the exit codes.
 - That `--record` saves the printed claim or change, and keeps all that was there, whole or not at
   all, through crashes and simultaneous runs.
 
-Generated histories are compared with a separate model. They vary the scheme and the warning period,
-and include claims that were made by hand, never sent, withdrawn or partly rejected. Each review is
-also compared with the one that it would be had the dropped lines never been made. On drawn gifts, a
-test adds the declarations that the report asks for, and compares what's lost with what it showed at
-risk. test/large.py makes and changes claims on 200,000 gifts, and test/caller.sh uses the library
-from another project.
+Generated histories are compared with a separate model. They vary the scheme, the warning period and
+how each name is written, and include claims that were made by hand, never sent, withdrawn or partly
+rejected. Each review is also compared with the one that it would be had the dropped lines never
+been made. On drawn gifts, a test adds the declarations that the report asks for, and compares
+what's lost with what it showed at risk. test/large.py makes and changes claims on 200,000 gifts,
+and test/caller.sh uses the library from another project.
 
 **Checked as it runs:** each value's own limits, such as that an amount isn't negative, that
 periods are in order, and that a declaration or a cancellation has a name. Beyond nine trillion, an
