@@ -193,16 +193,19 @@ claim and the total `held`. To keep a change, use its `claims()` as your past cl
   yearly limit in order of date and then of id. A gift with no donor is never claimed.
 - Two names that aren't blank are the same donor just when they have the same words in the same
   order, capitals aside. That holds for declarations, cancellations, the yearly limit and the gifts
-  at risk.
+  at risk. Telling which letters are capitals of which is only tested, and misses a few: see below.
+- Each gift has the verdict that the records imply, including the reason why it doesn't qualify.
+- A gift's top-up is at the rate in force when it was given, on the part that wasn't refunded,
+  rounded down to the penny.
+- What's *held* for a gift is what past claims added for it, less what they repaid. Rejected lines
+  and withdrawn claims are *dropped*, and don't count. So nothing is repaid for a gift whose
+  additions were all dropped.
+- For each gift, the claim repays exactly what's held beyond what it earns, and adds exactly what's
+  missing unless it's too old. So it never repays more than is held.
+- Once a claim is among the past claims, with no line dropped, the next one has nothing for a gift
+  whose verdict, amounts and deadline haven't changed.
 - A disallowed gift is never claimed, uses none of the yearly limit and is in neither warning. All
   that's held for it is repaid, whatever its age.
-- What's held for a gift, here and below, leaves out every dropped line. So nothing is repaid for a
-  gift whose additions were all dropped.
-- Each gift has the verdict that the records imply, including the reason why it doesn't qualify.
-- Its top-up is at the rate in force when it was given, on the part that wasn't refunded.
-- For each gift, the claim repays exactly what's held beyond what it earns, and adds exactly what's
-  missing unless it's too old. So it never repays more than is held, and the following claim has
-  nothing for a gift whose verdict, amounts and deadline haven't changed.
 - The claim has the next number, its totals are the sums of its lines, and it counts as empty just
   when it adds nothing and repays nothing.
 - A gift is listed as about to become too old just when its deadline is within the warning period,
@@ -218,14 +221,14 @@ claim and the total `held`. To keep a change, use its `claims()` as your past cl
   the withdrawal or the rejections that were asked for, with the date that was given.
 - Each claim's totals are the sums of its lines, its net leaves out just the dropped ones, and the
   total held is the sum of the nets.
-- It refuses a change to a missing or withdrawn claim, and input that, with the change made, has a
-  fault listed at the end of NOTES.md, other than a claim's date. It accepts all else, within the
-  same nine trillion.
+- It refuses a change to a claim that's missing or withdrawn.
+- It refuses input that would have one of the faults at the end of NOTES.md once the change is made,
+  except that a past claim may have any date. It accepts all else, within the same nine trillion.
 
-**Proved** of the command: it changes no file without `--record`, and for a new claim `prepare` gets
-the date and the warning period from its options, with or without `--record`.
+**Proved** of the command: it changes no file without `--record`, and a new claim uses the date and
+the warning period from its options.
 
-The proofs of `prepare` start from the values that it's given and end at the review. They can't
+The library's proofs start from the values that it's given and end at what it returns. They can't
 tell whether the records are true, or whether the latest claim is missing from the past claims. The
 deadline is applied to the new claim only, so a past claim that was made too late isn't repaid.
 
@@ -233,8 +236,11 @@ deadline is applied to the new claim only, so a past claim that was made too lat
 - Which fault a refusal names, the notes on a claim's lines, the order of the lines and of the
   gifts about to become too old, and that a gift is at most once in each of those lists.
 - Which characters are white space, and which are capitals of which. Both come from Unicode's
-  tables.
+  tables. The one used for capitals leaves a few pairs out, so `ALİ`, `YILMAZ` and `STRAUSS` don't
+  match `Ali`, `Yılmaz` and `Strauß`. Such a gift goes unclaimed, or is repaid, until it's retyped.
 - Reading the options and the files, including the refusal of a misspelled or missing field.
+- That the command hands the library all of the records and past claims, and withdraws or rejects
+  just what its options name.
 - The printed report, history and JSON, including that each Amount is the gift less its refunds, and
   the exit codes.
 - That `--record` saves the printed claim or change, and keeps all that was there, whole or not at
