@@ -1082,3 +1082,29 @@ test "a cancellation counts however its name is written, and isn't rewritten" wi
     expect read_file("records") == before
   })
 }
+
+// The files are refused for a claim, for the history, and for a change to claim 1 or its gift G1.
+fn expect_always_refused(message: Str) {
+  expect_refused(message, each("", "--withdraw 1", "--reject 1 --gift G1"))
+  expect run_command("{preview} --history") == refusal(1, message)
+}
+
+test "a cancellation whose name is on a gift, but on no declaration, is refused" with scenarios {
+  with_example(() => {
+    records = [
+      `"gifts": [{"id": "G1", "donor": "Ann Lee", "date": "2026-06-01", "amount": 100},`,
+      `{"id": "G2", "donor": "A Lee", "date": "2026-06-01", "amount": 100}],`,
+      `"declarations": [{"donor": "Ann Lee", "signed": "2026-04-06", "covers_from": "2026-04-06"}],`,
+      `"cancellations": [{"donor": "A Lee", "received": "2026-05-01", "applies_from": "2026-05-01"}]`,
+    ]
+
+    message = `a cancellation names "A Lee", who has no declaration`
+    write_files(records, "[]")
+    expect_refused(message)
+    write_file(
+      "claims",
+      `[{"number": 1, "date": "2026-07-01", "additions": [{"gift": "G1", "amount": 25}]}]`,
+    )
+    expect_always_refused(message)
+  })
+}
