@@ -39,10 +39,9 @@ pub spec fn are_distinct(gifts: [Gift]) -> Bool {
   }
 }
 
-spec fn cancels_only_donors(records: Records) -> Bool {
+spec fn cancels_only_signers(records: Records) -> Bool {
   every notice in records.cancellations {
-    (any gift in records.gifts { donor_of(gift.donor) == donor_of(notice.donor) })
-      or (any form in records.declarations { donor_of(form.donor) == donor_of(notice.donor) })
+    any form in records.declarations { donor_of(form.donor) == donor_of(notice.donor) }
   }
 }
 
@@ -62,7 +61,7 @@ pub spec fn Records.are_sound(self) -> Bool {
     and name_only(@refunds, @gifts)
     and name_only(@benefits, @gifts)
     and disallows_only_gifts(self)
-    and cancels_only_donors(self)
+    and cancels_only_signers(self)
     and every gift in @gifts {
       total_for(@refunds, gift.id) <= gift.amount.units
         and any period in @scheme.periods { period.from <= gift.date }
@@ -301,7 +300,7 @@ fn YearlyBenefits.of(self, donor: Donor, year: Int) -> Amount { @totals.get((don
 
 // A cancellation under a mistyped name would leave the donor's gifts being claimed.
 fn check_cancellations(records: Records) {
-  claim succeeds == cancels_only_donors(records)
+  claim succeeds == cancels_only_signers(records)
 
   names =
     Set.of(records.gifts.map(gift => gift.donor) + records.declarations.map(form => form.donor))

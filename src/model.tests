@@ -136,9 +136,8 @@ fn is_sound(records: Records, given: Gift, qualified: [Gift], today: Str) -> Boo
   "{given.date}" <= today and kept > 0 and value <= benefit_limit(terms, kept) and not is_over_year
 }
 
-fn is_stranger(records: Records, donor: Text) -> Bool {
-  records.gifts.all(given => not is_same(given.donor, donor))
-    and records.declarations.all(form => not is_same(form.donor, donor))
+fn has_signed(records: Records, donor: Text) -> Bool {
+  records.declarations.any(form => is_same(form.donor, donor))
 }
 
 fn oldest_first(records: Records) -> List<Gift> {
@@ -318,7 +317,7 @@ fn History.take_step(edit self, step: Step) {
     _ = @records.refunds.pop()
   }
 
-  if @records.cancellations.last() is some(notice) and is_stranger(@records, notice.donor) {
+  if @records.cancellations.last() is some(notice) and not has_signed(@records, notice.donor) {
     expect @review() fails Problem.unknown_donor(notice.donor)
     _ = @records.cancellations.pop()
   }
