@@ -28,6 +28,7 @@
 14. A declaration never covers a gift whose donor's name differs from its own in any other way.
 15. Where each name is written the same way throughout the records, ignoring capitals and spacing
     changes no answer.
+16. No claim is prepared while a cancellation matches no declaration.
 
 ## Other rules
 - The scheme is shaped like the United Kingdom's Gift Aid, with every figure supplied: a top-up that
@@ -83,7 +84,7 @@
 - The history is refused if a claim's total, even a withdrawn one's, is too large to work with.
 - Nothing is prepared if two gifts share an id; a gift is older than the first period or is refunded
   beyond its amount; a refund, benefit, entry in `disallowed` or line of a past claim, even a
-  dropped one, names an unknown gift; a cancellation's name matches that of no gift or declaration;
+  dropped one, names an unknown gift; a cancellation's name matches that of no declaration;
   past claims aren't numbered 1, 2, 3 and so on, or, without their dropped lines, repay more than
   they claimed for a gift; a claim that isn't withdrawn is dated after the new one; or a claim's
   `rejected` names a gift twice, or one that has no line in it. So a gift that was ever claimed has

@@ -156,6 +156,17 @@ as a postcode, to tell them apart.** Add it on their gifts, declarations and can
 The report and the JSON show each gift's donor as it's written on that gift, and the records file is
 never rewritten. Gift ids are matched exactly, so `G1` and `g1` are different gifts.
 
+## Mending a slip in the records
+
+The slips below are refused like any other fault in the files. The exit code is 1 and nothing is
+saved, whether you ask for a claim, the history, a withdrawal or a rejection. Files that an earlier
+version accepted may have them.
+
+**`a cancellation names "A Lee", who has no declaration`.** That cancellation would end nothing, so
+the donor's gifts might still be claimed. Find their declaration, and write the name in the same way
+on it, on the cancellation and on their gifts. Its dates don't matter. If it was never entered,
+enter it. If the donor never signed one, take the cancellation out.
+
 ## The library
 
 The main entry point is `prepare` in topup.stet. It uses no files and no clock, and fails with a

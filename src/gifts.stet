@@ -298,24 +298,14 @@ type YearlyBenefits { totals: Map<(Donor, Int), Amount> }
 
 fn YearlyBenefits.of(self, donor: Donor, year: Int) -> Amount { @totals.get((donor, year)) else 0 }
 
-// A cancellation under a mistyped name would leave the donor's gifts being claimed.
+// A cancellation under a mistyped name would leave the donor's gifts being claimed. A gift with
+// that name proves nothing, since it may have the same slip.
 fn check_cancellations(records: Records) {
   claim succeeds == cancels_only_signers(records)
 
-  names =
-    Set.of(records.gifts.map(gift => gift.donor) + records.declarations.map(form => form.donor))
-  donors = Set.of(names.map(name => Donor(name)))
-  prove every donor: Donor {
-    donors.has(donor) == any name in names { donor_of(name) == donor }
-  }
-
-  prove every name in names {
-    (any gift in records.gifts { gift.donor == name })
-      or (any form in records.declarations { form.donor == name })
-  }
-
+  signers = Set.of(records.declarations.map(form => Donor(form.donor)))
   for notice in records.cancellations {
-    if not donors.has(Donor(notice.donor)) { fail Problem.unknown_donor(notice.donor) }
+    if not signers.has(Donor(notice.donor)) { fail Problem.unknown_donor(notice.donor) }
   }
 }
 

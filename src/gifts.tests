@@ -121,17 +121,15 @@ test "a gift still qualifies when it's too old to claim" {
   expect finding.is_too_old(day("2024-04-06"))
 }
 
-test "a cancellation has to name someone with a gift or a declaration" {
+test "a cancellation has to name someone with a declaration, whatever their dates" {
   var records = records_of([gift("a", "2020-01-01", 100, donor: "bob")])
+  records.declarations.push(declaration("cat", "2030-01-01", "2030-01-01"))
   records.cancellations =
-    ["ann", "bob"].map(donor => cancellation(donor, "2021-01-01", "2020-01-01"))
+    ["ann", "cat", "Ann", " CAT"].map(donor => cancellation(donor, "2021-01-01", "2020-01-01"))
   expect verdicts(records) == [:undeclared]
-  records.cancellations += ["Ann", " BOB"].map(
-    donor => cancellation(donor, "2021-01-01", "2020-01-01")
-  )
-  expect verdicts(records) == [:undeclared]
-  records.cancellations.push(cancellation("Anne ", "2021-01-01", "2020-01-01"))
-  expect verdicts(records) fails Problem.unknown_donor("Anne ")
+  name = each("Anne ", "bob", " BOB")
+  records.cancellations.push(cancellation(name, "2021-01-01", "2020-01-01"))
+  expect verdicts(records) fails Problem.unknown_donor(name)
 }
 
 test "being disallowed ranks straight after being refunded" {

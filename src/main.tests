@@ -209,7 +209,7 @@ test "each fault in the records is named" with scenarios {
       (
         `"Dev", "received"`,
         `"Dav", "received"`,
-        "a cancellation names Dav, who has no gift or declaration",
+        "a cancellation names Dav, who has no declaration",
       ),
       (
         `"refunds": [`,

@@ -25,7 +25,7 @@ pub Problem is Shown {
       :unknown_gift(gift) =>
         "a refund, benefit or past claim names gift {gift}, which isn't among the gifts"
       :unknown_disallowed(gift) => "gift {gift} is disallowed, but isn't among the gifts"
-      :unknown_donor(donor) => "a cancellation names {donor}, who has no gift or declaration"
+      :unknown_donor(donor) => "a cancellation names {donor}, who has no declaration"
       :no_rate(gift) => "gift {gift} was given before the scheme's first period"
       :over_refunded(gift) => "the refunds of gift {gift} come to more than the gift"
       :too_large(gift) => "the amounts for gift {gift} are too large to work with"

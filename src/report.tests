@@ -172,11 +172,11 @@ fn Books.new(drawn: [DrawnGift]) -> Books {
     records.gifts.push(gift(id, date, 10_000, donor))
     records.benefits.push(entry(id, benefit_values[item.benefit]))
     records.refunds += item.refunds.map(refund => entry(id, refund_values[refund]))
-    records.cancellations.push(cancellation(donor, "2002-01-01", "2000-01-01"))
     if item.paperwork is not :undeclared {
       signed = if item.paperwork is :canceled { "2001-01-01" } else { "2003-01-01" }
       form = Declaration { ..declaration(donor, signed, date), covers_to: day(date) }
       records.declarations.push(form)
+      records.cancellations.push(cancellation(donor, "2002-01-01", "2000-01-01"))
     }
 
     if item.was_claimed { made.additions.push(entry(id, 2500)) }
