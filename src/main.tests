@@ -172,7 +172,7 @@ test "a field that's needed can't be left out" with scenarios {
 // Either would match the gifts that have no donor, such as those from a collecting tin.
 test "a declaration or a cancellation that names nobody is refused" with scenarios {
   with_example(() => {
-    blank = each(`""`, `" "`, `"\u00a0\t"`)
+    blank = each(`""`, `" "`, `"\u00a0\t"`, `"\u00ad \u200e"`)
     (list, donor, field) =
       each(("declarations", "Ann", "signed"), ("cancellations", "Dev", "received"))
     with_tin = example_records.replace(`"Bryn"`, blank)
@@ -1106,5 +1106,52 @@ test "a cancellation whose name is on a gift, but on no declaration, is refused"
       `[{"number": 1, "date": "2026-07-01", "additions": [{"gift": "G1", "amount": 25}]}]`,
     )
     expect_always_refused(message)
+  })
+}
+
+test "a claimed gift is kept though its name has a separate accent or an invisible character"
+    with scenarios {
+  with_example(() => {
+    records = [
+      `"gifts": [{"id": "G1", "date": "2026-06-01", "amount": 100, "donor":`,
+      each(`"Sia\u0302n Rees"}],`, `"Siân\u200b Rees"}],`),
+      `"declarations": [{"donor": "Siân Rees", "signed": "2026-04-06", "covers_from": "2026-04-06"}]`,
+    ]
+
+    claims = `[{"number": 1, "date": "2026-07-01", "additions": [{"gift": "G1", "amount": 25}]}]`
+    expect printed_for(records, claims) == "Nothing to claim or repay on 2027-01-09.\n"
+  })
+}
+
+test "cancellations and the yearly limit follow a name however its accents are typed"
+    with scenarios {
+  with_example(() => {
+    records = [
+      `"gifts": [{"id": "G1", "donor": "Siân Rees", "date": "2026-06-01", "amount": 100},`,
+      `{"id": "G2", "donor": "Zoë Hart", "date": "2026-06-01", "amount": 50000},`,
+      `{"id": "G3", "donor": "ZOE\u0308 HART", "date": "2026-09-01", "amount": 1000}],`,
+      `"declarations": [{"donor": "Siân Rees", "signed": "2026-04-06", "covers_from": "2026-04-06"},`,
+      `{"donor": "Zoë Ha\u00adrt", "signed": "2026-04-06", "covers_from": "2026-04-06"}],`,
+      `"cancellations": [{"donor": "SIA\u0302N REES", "received": "2026-05-01",`,
+      `"applies_from": "2026-05-01"}],`,
+      `"benefits": [{"gift": "G2", "amount": 2500}, {"gift": "G3", "amount": 50}]`,
+    ]
+
+    expect printed_for(records, "[]", "--explain") == """
+      Claim 1, dated 2027-01-09
+
+      Additions
+      Gift  Donor     Given         Amount    Top-up  Note
+      G2    Zoë Hart  2026-06-01  50000.00  12500.00  first claim
+
+      Added 12500.00, repaid 0.00: 12500.00 to receive.
+
+      All gifts
+      Gift  Donor      Given         Amount     Earns  Note
+      G1    Siân Rees  2026-06-01    100.00      0.00  declaration canceled
+      G2    Zoë Hart   2026-06-01  50000.00  12500.00  qualifies
+      G3    ZOE\u{308} HART   2026-09-01   1000.00      0.00  benefits over the yearly limit
+
+      """
   })
 }
