@@ -21,8 +21,22 @@ type Donor = ann | bob
 
 // Each donor's name, in all the ways that it's written. Only a space tells the two apart.
 const names: List<List<Text>> = [
-  ["Siân Rees", "SIÂN REES", "siân rees", " Siân Rees", "Siân  Rees\t", "SIÂN\u{a0}Rees"],
-  ["SiânRees", "SIÂNREES", "siânrees", "\u{a0}SiânRees", "SiânRees ", "\tSIÂNRees  "],
+  [
+    "Siân Rees",
+    "SIÂN REES",
+    "sia\u{302}n rees",
+    "\u{feff} Siân Rees",
+    "Siân  Re\u{ad}es\t",
+    "SIÂN\u{a0}Rees",
+  ],
+  [
+    "SiânRees",
+    "SIA\u{302}NREES",
+    "siânrees",
+    "\u{a0}SiânRees",
+    "Siân\u{200b}Rees ",
+    "\tSIÂNRees  ",
+  ],
 ]
 
 type Name { donor: Donor, spelling: Choice }
