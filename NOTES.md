@@ -1,10 +1,7 @@
 # Notes
 
 ## Open questions
-- Should `STRAUSS` match `Strauß`, or `YILMAZ` match `Yılmaz`? For now they don't, since `Strauss`
-  and `Yilmaz` would then match too, and may be other people. Such a gift has to be retyped.
-- Should `â` match an `a` followed by a separate accent, which looks the same? And is a zero-width
-  space white space? For now each counts as a difference, since the ticket lists neither.
+None.
 
 ## Rules that must always hold
 1. A gift is claimed only if a valid declaration covers its date.
@@ -24,7 +21,8 @@
     had never been made.
 11. Nothing recorded is ever erased or renumbered.
 12. A disallowed gift is never claimed.
-13. Capitals and spacing alone never keep a declaration from covering a gift.
+13. Capitals, spacing, invisible characters and how an accent is typed never make two donors of one,
+    so they never keep a declaration from covering a gift.
 14. A declaration never covers a gift whose donor's name differs from its own in any other way.
 15. Where each name is written the same way throughout the records, ignoring capitals and spacing
     changes no answer.
@@ -77,6 +75,7 @@
   given two values.
 - Names that match are one donor everywhere, or rules 1, 2 and 8 would break. A cancellation under
   any of them ends the declarations under all, and their gifts share one yearly limit.
+- A Greek iota under a letter counts as one after it, as in Unicode's capitals, so `ᾳ` matches `αι`.
 - A declaration or a cancellation whose donor is blank is refused.
 - The report's tables show a tab in a name as `�`, like any control character. The JSON keeps it.
 - A declaration from someone with no gift is accepted. So a misspelled name leaves gifts unclaimed,

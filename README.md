@@ -145,9 +145,15 @@ Two names are the same donor if they differ only in:
 - White space at the start or the end.
 - How much white space, and what kind, stands between two words. Spaces, tabs and non-breaking
   spaces are all white space.
+- How an accent is typed, as part of its letter or as a separate character. Names that Unicode calls
+  canonically equivalent match.
+- The invisible characters that Unicode calls default ignorable, such as a zero-width space, a soft
+  hyphen or a byte-order mark. They don't part words, so `Ann` and `Lee` with only a zero-width
+  space between them are `AnnLee`.
 
-Any other difference counts. `AnnLee`, `Ann-Lee`, `A. Lee` and `Lee Ann` don't match `Ann Lee`,
-`Sian` doesn't match `Siân`, and `STRAUSS` doesn't match `Strauß`. A blank name matches nothing.
+Any other difference counts. `AnnLee`, `Ann-Lee`, `A. Lee` and `Lee Ann` don't match `Ann Lee`, and
+`Sian` doesn't match `Siân`. Nor do `STRAUSS`, `YILMAZ` and `ALİ` match `Strauß`, `Yılmaz` and
+`Ali`. A name with nothing but white space and invisible characters is blank, and matches nothing.
 
 A donor's declarations, cancellations and yearly limit on benefits apply to all of their gifts,
 however the name is written on each. **So two people with matching names need something added, such
@@ -203,8 +209,10 @@ claim and the total `held`. To keep a change, use its `claims()` as your past cl
   within its band and the donor's yearly limit, and its deadline hasn't passed. Gifts use up the
   yearly limit in order of date and then of id. A gift with no donor is never claimed.
 - Two names that aren't blank are the same donor just when they have the same words in the same
-  order, capitals aside. That holds for declarations, cancellations, the yearly limit and the gifts
-  at risk. Telling which letters are capitals of which is only tested, and misses a few: see below.
+  order, once invisible characters are taken out, accents are put in Unicode's decomposed form and
+  capitals are made small. Adding an invisible character to any name changes nothing. That holds for
+  declarations, cancellations, the yearly limit and the gifts at risk. What Unicode's tables say of
+  each character is only tested: see below.
 - Each gift has the verdict that the records imply, including the reason why it doesn't qualify.
 - A gift's top-up is at the rate in force when it was given, on the part that wasn't refunded,
   rounded down to the penny.
@@ -246,9 +254,10 @@ deadline is applied to the new claim only, so a past claim that was made too lat
 **Only tested:**
 - Which fault a refusal names, the notes on a claim's lines, the order of the lines and of the
   gifts about to become too old, and that a gift is at most once in each of those lists.
-- Which characters are white space, and which are capitals of which. Both come from Unicode's
-  tables. The one used for capitals leaves a few pairs out, so `ALİ`, `YILMAZ` and `STRAUSS` don't
-  match `Ali`, `Yılmaz` and `Strauß`. Such a gift goes unclaimed, or is repaid, until it's retyped.
+- Which names are blank, which characters are white space or invisible, which are capitals of which,
+  and that each way of typing an accent gives the same donor. These rest on Unicode's tables, and a
+  test tries every character. A gift whose name doesn't match, such as `STRAUSS` for `Strauß`, goes
+  unclaimed, or is repaid, until it's retyped.
 - Reading the options and the files, including the refusal of a misspelled or missing field.
 - That the command hands the library all of the records and past claims, and withdraws or rejects
   just what its options name.

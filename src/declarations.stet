@@ -1,10 +1,10 @@
 // Decides whether a donor's declarations cover a gift.
 import json { Json }
 import time { Date }
-import ./donors { Donor, donor_of }
+import ./donors { Donor, donor_of, is_blank_name }
 
 // Who signed a form. A blank name would match every gift that has no donor.
-pub type Signer = Text where not it.is_blank(), "can't be blank"
+pub type Signer = Text where not is_blank_name(it), "can't be blank"
 
 // A donor's signed statement that they pay tax. It's backdated if `covers_from` is before `signed`.
 // Both ends are included, and with no `covers_to` it runs until it's canceled.
@@ -43,7 +43,7 @@ pub spec fn is_covered(
 
 pub spec fn is_anonymous(donor: Text) -> Bool {
   opaque
-  donor.is_blank()
+  is_blank_name(donor)
 }
 
 pub proof fn no_form_is_anonymous(declarations: [Declaration]) {

@@ -1,18 +1,31 @@
 // Decides which names stand for the same donor.
 import unicode
 
-// Who a name stands for. Two names give the same Donor if they differ only in capitals and spacing.
+// Who a name stands for. Two names give the same Donor if they differ only in capitals, spacing,
+// invisible characters and how their accents are typed.
 pub type Donor = anonymous | named(key: List<Char>)
 
 pub spec fn donor_of(name: Str) -> Donor {
   opaque
 
-  claim (result is :anonymous) == name.is_blank()
+  claim (result is :anonymous) == is_blank_name(name)
 
-  if name.is_blank() { :anonymous } else { :named(tidied(without_capitals(name))) }
+  if is_blank_name(name) { :anonymous } else { :named(tidied(plain_chars(name))) }
 }
 
-spec fn without_capitals(name: Str) -> [Char] { name.char_list().map(c => unicode.fold_char(c)) }
+// `Str.is_blank` won't do: it knows only a few of the invisible characters.
+pub fn is_blank_name(name: Str) -> Bool {
+  name.chars.all(c => c.is_space() or unicode.is_default_ignorable(c))
+}
+
+// A name without its invisible characters or capitals, and with each accent apart from its letter.
+spec fn plain_chars(name: Str) -> [Char] {
+  unicode.nfd(Text.from_chars(visible_chars(name))).char_list().map(c => unicode.fold_char(c))
+}
+
+spec fn visible_chars(name: Str) -> [Char] {
+  name.char_list().filter(c => not unicode.is_default_ignorable(c))
+}
 
 // Has no white space at either end, and one space between words.
 spec fn tidied(chars: [Char]) -> [Char] {
@@ -26,13 +39,16 @@ spec fn tidied(chars: [Char]) -> [Char] {
   if is_after_gap { before + [' ', last] } else { before + [last] }
 }
 
-// `unicode.name_key` won't do: it keeps the spacing between words, and ignores how accents are
-// typed.
+// `unicode.name_key` won't do: it keeps invisible characters, and the spacing between words.
 pub fn Donor.new(name: Str) -> Donor {
   claim result == donor_of(name)
 
-  if name.is_blank() { return :anonymous }
-  chars = name.char_list().map(c => unicode.fold_char(c))
+  if is_blank_name(name) { return :anonymous }
+
+  // Invisible characters go first, since one between two accents keeps them from being put in
+  // order.
+  visible = name.char_list().filter(c => not unicode.is_default_ignorable(c))
+  chars = unicode.nfd(Text.from_chars(visible)).char_list().map(c => unicode.fold_char(c))
   var key = List<Char>()
   key.reserve(chars.size)
   for at, c in chars {
@@ -46,11 +62,11 @@ pub fn Donor.new(name: Str) -> Donor {
   :named(key)
 }
 
-// Capitals and spacing never part two names, and any other difference does.
+// Spacing never parts two names, and any other difference in their plain characters does.
 pub proof fn donors_match_by_words(name: Text, other: Text) {
-  require not name.is_blank(), not other.is_blank()
+  require not is_blank_name(name), not is_blank_name(other)
 
-  spec (chars, others) = (without_capitals(name), without_capitals(other))
+  spec (chars, others) = (plain_chars(name), plain_chars(other))
   claim (donor_of(name) == donor_of(other)) == (words_in(chars) == words_in(others))
 
   // Each name's key gives its words, and its words give its key.
@@ -58,6 +74,12 @@ pub proof fn donors_match_by_words(name: Text, other: Text) {
   tidying_keeps_words(others)  // the same for the other name
   tidying_keeps_only_words(chars)
   tidying_keeps_only_words(others)  // the same for the other name
+}
+
+// The harm: an invisible character never makes two donors of one, or a donor of a blank name.
+pub proof fn invisible_characters_are_ignored(name: Text, other: Text) {
+  require visible_chars(name) == visible_chars(other)
+  claim donor_of(name) == donor_of(other)
 }
 
 // The runs of characters that aren't white space.

@@ -29,7 +29,8 @@ def save(name, value):
 
 def name_on(gift):
     """Each donor's gifts have their name in three ways, none of which is the declaration's."""
-    return ["SIÂN REES {}", " siân  rees {}", "Siân\u00a0Rees\t{} "][gift % 3].format(gift % DONORS)
+    spellings = ["SIÂN REES {}", " sia\u0302n  rees {}", "Siân\u00a0Re\u00ades\t{} "]
+    return spellings[gift % 3].format(gift % DONORS)
 
 
 def declaration(donor):
