@@ -1155,3 +1155,49 @@ test "cancellations and the yearly limit follow a name however its accents are t
       """
   })
 }
+
+test "a name is printed as it's written, but with a space for a tab" with scenarios {
+  with_example(() => {
+    records = [
+      `"gifts": [{"id": "G1", "donor": "Sia\u0302n Rees", "date": "2026-06-01", "amount": 100},`,
+      `{"id": "G2", "donor": "Ann\u200b Lee", "date": "2026-06-02", "amount": 40},`,
+      `{"id": "G3", "donor": "Ann\tLee", "date": "2026-06-03", "amount": 20},`,
+      `{"id": "G4", "donor": "Ann\u200bLee", "date": "2026-06-04", "amount": 10},`,
+      `{"id": "G5", "donor": "Sian Rees", "date": "2026-06-05", "amount": 10},`,
+      `{"id": "G6", "donor": "STRAUSS", "date": "2026-06-06", "amount": 10},`,
+      `{"id": "G7", "donor": "ALİ", "date": "2026-06-07", "amount": 10},`,
+      `{"id": "G8", "donor": "YILMAZ", "date": "2026-06-08", "amount": 10}],`,
+      `"declarations": [{"donor": "Siân Rees", "signed": "2026-04-06", "covers_from": "2026-04-06"},`,
+      `{"donor": "\ufeffAnn Lee", "signed": "2026-04-06", "covers_from": "2026-04-06"},`,
+      `{"donor": "Strauß", "signed": "2026-04-06", "covers_from": "2026-04-06"},`,
+      `{"donor": "Ali", "signed": "2026-04-06", "covers_from": "2026-04-06"},`,
+      `{"donor": "Yılmaz", "signed": "2026-04-06", "covers_from": "2026-04-06"}]`,
+    ]
+
+    claims = `[{"number": 1, "date": "2026-07-01", "additions": [{"gift": "G1", "amount": 25}]}]`
+    expect printed_for(records, claims, "--explain") == """
+      Claim 2, dated 2027-01-09
+
+      Additions
+      Gift  Donor    Given       Amount  Top-up  Note
+      G2    Ann\u{200b} Lee  2026-06-02   40.00   10.00  first claim
+      G3    Ann Lee  2026-06-03   20.00    5.00  first claim
+
+      Added 15.00, repaid 0.00: 15.00 to receive.
+
+      All gifts
+      Gift  Donor      Given       Amount  Earns  Note
+      G1    Sia\u{302}n Rees  2026-06-01  100.00  25.00  qualifies
+      G2    Ann\u{200b} Lee    2026-06-02   40.00  10.00  qualifies
+      G3    Ann Lee    2026-06-03   20.00   5.00  qualifies
+      G4    Ann\u{200b}Lee     2026-06-04   10.00   0.00  no declaration
+      G5    Sian Rees  2026-06-05   10.00   0.00  no declaration
+      G6    STRAUSS    2026-06-06   10.00   0.00  no declaration
+      G7    ALİ        2026-06-07   10.00   0.00  no declaration
+      G8    YILMAZ     2026-06-08   10.00   0.00  no declaration
+
+      """
+
+    expect printed_for(records, claims, "--json").contains(`"donor": "Ann\tLee"`)
+  })
+}
