@@ -207,6 +207,17 @@ test "every Amount in the report is money that the charity kept" (drawn: [DrawnG
   }
 }
 
+fn Books.printed_with(take self, gap: Str) -> Text {
+  for edit given in @records.gifts { given.donor = "{gap}{given.donor}{gap}{gap}" }
+
+  review = @review(400)
+  summary(review) + explanation(review)
+}
+
+test "every table shows each tab in a name as one space" (drawn: [DrawnGift; 12]) {
+  expect Books(drawn).printed_with("\t") == Books(drawn).printed_with(" ")
+}
+
 // Has the donor of a drawn gift declare for the whole of its tax year.
 fn Books.declare_year_of(edit self, given: Gift) {
   year = if given.date > day("{given.date.year}-04-05") {
