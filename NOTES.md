@@ -77,7 +77,7 @@ None.
   any of them ends the declarations under all, and their gifts share one yearly limit.
 - A Greek iota under a letter counts as one after it, as in Unicode's capitals, so `ᾳ` matches `αι`.
 - A declaration or a cancellation whose donor is blank is refused.
-- The report's tables show a tab in a name as `�`, like any control character. The JSON keeps it.
+- The report's tables show a control character as `�`, unless it's a tab in a name.
 - A declaration from someone with no gift is accepted. So a misspelled name leaves gifts unclaimed,
   or has them repaid, and an unclaimed one is only listed near its deadline or by `--explain`.
 - The history is refused if a claim's total, even a withdrawn one's, is too large to work with.

@@ -159,8 +159,9 @@ A donor's declarations, cancellations and yearly limit on benefits apply to all 
 however the name is written on each. **So two people with matching names need something added, such
 as a postcode, to tell them apart.** Add it on their gifts, declarations and cancellations alike.
 
-The report and the JSON show each gift's donor as it's written on that gift, and the records file is
-never rewritten. Gift ids are matched exactly, so `G1` and `g1` are different gifts.
+The report and the JSON show each gift's donor as it's written on that gift, though the report has a
+space for each tab. The records file is never rewritten. Gift ids are matched exactly, so `G1` and
+`g1` are different gifts.
 
 ## Mending a slip in the records
 

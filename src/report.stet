@@ -61,7 +61,7 @@ fn line_row(line: Entry, findings: Findings) -> List<Text> {
 // The Amount gets copied to tax forms, so it mustn't include money that was given back.
 fn row(finding: Finding, top_up: Str, note: Str) -> List<Text> {
   gift = finding.gift
-  [gift.id, gift.donor, "{gift.date}", "{finding.kept}", top_up, note]
+  [gift.id, gift.donor.replace("\t", " "), "{gift.date}", "{finding.kept}", top_up, note]
 }
 
 fn section(title: Str, amount_heading: Str, rows: [List<Text>]) -> Text {
