@@ -1201,3 +1201,57 @@ test "a name is printed as it's written, but with a space for a tab" with scenar
     expect printed_for(records, claims, "--json").contains(`"donor": "Ann\tLee"`)
   })
 }
+
+test "a past claim for a gift that's dated after it is refused" with scenarios {
+  with_example(() => {
+    write_files(
+      [
+        `"gifts": [{"id": "G1", "donor": "Bob", "date": "2026-06-01", "amount": 100}],`,
+        `"declarations": [{"donor": "Bob", "signed": "2026-04-06", "covers_from": "2026-04-06"}]`,
+      ],
+      `[{"number": 1, "date": "2026-06-01", "additions": [{"gift": "G1", "amount": 0}]},`
+        + `{"number": 2, "date": "2022-07-01", "additions": [{"gift": "G1", "amount": 25}]}]`,
+    )
+    expect_always_refused("claim 2 has a line for gift G1, which is dated after that claim")
+  })
+}
+
+test "a claim may be dated on its gift's day, and a line that's older may be dropped"
+    with scenarios {
+  with_example(() => {
+    write_files(
+      [
+        `"gifts": [{"id": "G1", "donor": "Bob", "date": "2026-06-02", "amount": 100},`,
+        `{"id": "G2", "donor": "Bob", "date": "2026-06-01", "amount": 40}],`,
+        `"declarations": [{"donor": "Bob", "signed": "2026-04-06", "covers_from": "2026-04-06"}]`,
+      ],
+      `[{"number": 1, "date": "2026-06-01",`
+        + `"additions": [{"gift": "G1", "amount": 25}, {"gift": "G2", "amount": 10}]}]`,
+    )
+    expect_refused("claim 1 has a line for gift G1, which is dated after that claim")
+    expect run_command("{preview} --withdraw 1").exit_code == 0
+    expect run_command("{record} --reject 1 --gift G1") == CommandResult {
+      stdout: """
+        Claims
+        Claim  Dated       Added  Repaid    Net  Note
+        1      2026-06-01  35.00    0.00  10.00  rejected: G1
+
+        Held 10.00.
+
+        """,
+    }
+
+    expect run_command(preview) == CommandResult {
+      stdout: """
+        Claim 2, dated 2027-01-09
+
+        Additions
+        Gift  Donor  Given       Amount  Top-up  Note
+        G1    Bob    2026-06-02  100.00   25.00  rejected in claim 1
+
+        Added 25.00, repaid 0.00: 25.00 to receive.
+
+        """,
+    }
+  })
+}
