@@ -169,6 +169,12 @@ pub fn prepare(
     }
   }
 
+  // No line that counts is older than its gift, and recording this claim keeps it so.
+  claim if succeeds {
+    (every made in past { made.follows(records.gifts) })
+      and result.next_claim.follows(records.gifts)
+  }
+
   // A disallowed gift is repaid in full whatever its age, and is in neither warning.
   claim if succeeds {
     every ruling in records.disallowed {
@@ -269,7 +275,7 @@ fn needing_declarations(expiring: [Expiring]) -> List<Gift> {
     .map(warning => warning.gift)
 }
 
-// Whether the files would do for a claim, but for the dates of past claims.
+// Whether the files would do for a claim, but for past claims that are dated after it.
 spec fn agree(records: Records, past: [Claim]) -> Bool {
   records.are_sound() and are_consistent(past, records.gifts)
 }

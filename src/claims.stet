@@ -95,18 +95,26 @@ pub spec fn none_is_later(past: [Claim], today: Date) -> Bool {
   every made in past { made.withdrawn is not none or made.date <= today }
 }
 
+// Whether each line that counts is for a gift that had been given by the date of its claim.
+pub spec fn Claim.follows(self, gifts: [Gift]) -> Bool {
+  every gift in gifts {
+    if @has_line(gift.id) and not @drops(gift.id) { gift.date <= @date }
+  }
+}
+
 // Whether these could be all the claims that were made for these gifts, up to today.
 pub spec fn is_sound_history(past: [Claim], gifts: [Gift], today: Date) -> Bool {
   are_consistent(past, gifts) and none_is_later(past, today)
 }
 
-// Whether these claims agree with themselves and with the gifts, whatever their dates.
+// Whether these claims agree with themselves and with the gifts, whatever today's date.
 pub spec fn are_consistent(past: [Claim], gifts: [Gift]) -> Bool {
   are_numbered(past)
     and (every made in past {
       name_only(made.additions, gifts)
         and name_only(made.repayments, gifts)
         and made.has_sound_rejections()
+        and made.follows(gifts)
     })
     and every gift in gifts { held(past, gift.id) >= 0 }
 }

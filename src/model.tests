@@ -48,6 +48,7 @@ type Step =
   | thank(gift: Choice, value: Choice)
   | refund(gift: Choice, amount: Choice)
   | disallow(gift: Choice)
+  | reuse_id(gift: Choice, date: Choice)
   | wait
 
 // What the treasurer does after a step.
@@ -240,6 +241,9 @@ fn Records.apply(edit self, step: Step, dates: [Text]) {
     :thank(which, value) => if @pick(which) is some(id) { @benefits.push(part(id, value)) }
     :refund(which, amount) => if @pick(which) is some(id) { @refunds.push(part(id, amount)) }
     :disallow(which) => if @pick(which) is some(id) { @disallowed.push(ruling(id)) }
+    :reuse_id(which, date) => if not @gifts.is_empty() {
+      @gifts[which % @gifts.size].date = day(dates[date])
+    }
     :wait => {}
   }
 }
@@ -278,6 +282,19 @@ fn bank_after(past: [Claim]) -> Map<Text, Int> {
   }
 
   bank
+}
+
+// The refusal of the first line that counts, and is older than its gift.
+fn early_line(records: Records, past: [Claim]) -> Problem? {
+  for made in past.map(erased) {
+    for line in made.additions + made.repayments {
+      if records.gifts.any(given => given.id == line.gift and "{given.date}" > "{made.date}") {
+        return Problem.later_gift(made.number, line.gift)
+      }
+    }
+  }
+
+  none
 }
 
 fn rejection_note(past: [Claim], id: Str) -> Text? {
@@ -324,7 +341,13 @@ fn History.review(self) -> Review { prepare(@records, @past, day(@today()), @war
 
 // A step that makes the records contradict themselves has to be refused, and is then undone.
 fn History.take_step(edit self, step: Step) {
+  gifts = @records.gifts
   @records.apply(step, @dates)
+  if early_line(@records, @past) is some(problem) {
+    expect @review() fails problem
+    @records.gifts = gifts
+  }
+
   if step is :wait { @now = min(@now + 1, @dates.size - 1) }
   if @records.gifts.first_where(given => kept_of(@records, given) < 0) is some(given) {
     expect @review() fails Problem.over_refunded(given.id)
@@ -370,7 +393,8 @@ fn History.overdrawn(self, bank: Map<Text, Int>) -> Text? {
 }
 
 // Files a claim that pays no heed to the rules, and may name a gift several times. If it repays
-// more than was claimed, the history has to be refused, and the claim is then taken out.
+// more than was claimed, or names a gift that's yet to be given, the history has to be refused, and
+// the claim is then taken out.
 fn History.file_by_hand(edit self, added: [HandLine], repaid: [HandLine]) {
   additions = added.filter_map(line => @records.hand_entry(line))
   repayments = repaid.filter_map(line => @records.hand_entry(line))
@@ -380,6 +404,9 @@ fn History.file_by_hand(edit self, added: [HandLine], repaid: [HandLine]) {
   for line in repayments { bank.get_or_insert(line.gift, 0) -= line.amount.units }
   if @overdrawn(bank) is some(id) {
     expect @review() fails Problem.over_repaid(id)
+    _ = @past.pop()
+  } else if early_line(@records, @past) is some(problem) {
+    expect @review() fails problem
     _ = @past.pop()
   } else {
     @bank = bank
@@ -485,6 +512,18 @@ test "two gifts that are claimed and dropped again and again match the model" (
   }
 
   for filing in filings { history.file(filing) }
+}
+
+// Nor is a gift's date often moved to either side of a line for it, whether that counts or not.
+test "two gifts whose ids are reused again and again match the model" (
+  turns: [(Choice, Choice, Filing); 20],
+) {
+  var history = History(sample_scheme(), 90, 3)
+  for date in 2..4 {
+    history.take_step(:give(Name { donor: :ann, spelling: date }, date, amount: 1, benefit: none))
+  }
+
+  for (which, date, filing) in turns { history.take_turn(:reuse_id(which, date), filing) }
 }
 
 // The figures that generated schemes are made from.

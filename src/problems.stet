@@ -13,6 +13,7 @@ pub type Problem =
   | over_repaid(gift: Text)
   | misnumbered(expected: Int, found: Int)
   | later_claim(number: Int)
+  | later_gift(number: Int, gift: Text)
   | no_claim(number: Int)
   | already_withdrawn(number: Int)
   | no_line(number: Int, gift: Text)
@@ -33,6 +34,8 @@ pub Problem is Shown {
       :over_repaid(gift) => "past claims repay more for gift {gift} than they claimed"
       :misnumbered(expected, found) => "expected past claim {expected}, but found claim {found}"
       :later_claim(number) => "the new claim can't be dated before claim {number}"
+      :later_gift(number, gift) =>
+        "claim {number} has a line for gift {gift}, which is dated after that claim"
       :no_claim(number) => "there's no claim {number}"
       :already_withdrawn(number) => "claim {number} is already withdrawn"
       :no_line(number, gift) => "gift {gift} has no line in claim {number} to reject"
