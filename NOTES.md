@@ -26,7 +26,8 @@ None.
 14. A declaration never covers a gift whose donor's name differs from its own in any other way.
 15. Where each name is written the same way throughout the records, ignoring capitals and spacing
     changes no answer.
-16. No claim is prepared while a cancellation matches no declaration.
+16. No claim is prepared while a cancellation matches no declaration, or a line that counts is older
+    than its gift.
 
 ## Other rules
 - The scheme is shaped like the United Kingdom's Gift Aid, with every figure supplied: a top-up that
@@ -49,7 +50,7 @@ None.
 - A gift can be claimed on the day of its deadline. After that its top-up is kept if it still
   qualifies, and repaid if it doesn't.
 - A past claim that took too much or too little for a gift is corrected by the difference. Its date
-  isn't compared with the gift's date or deadline, or with the dates of other past claims.
+  isn't compared with the gift's deadline, or with the dates of other past claims.
 - A past claim that looks late is kept, and nothing is said. The scheme gives only today's time
   limit, which may not be the one that applied then.
 - The records don't count the claims, so an old copy of the claims file has gifts claimed again.
@@ -85,6 +86,7 @@ None.
   beyond its amount; a refund, benefit, entry in `disallowed` or line of a past claim, even a
   dropped one, names an unknown gift; a cancellation's name matches that of no declaration;
   past claims aren't numbered 1, 2, 3 and so on, or, without their dropped lines, repay more than
-  they claimed for a gift; a claim that isn't withdrawn is dated after the new one; or a claim's
-  `rejected` names a gift twice, or one that has no line in it. So a gift that was ever claimed has
-  to stay in the records. If it was entered by mistake, set its amount to 0.
+  they claimed for a gift; a line that isn't dropped, even one for 0.00, is for a gift that's dated
+  after its claim; a claim that isn't withdrawn is dated after the new one; or a claim's `rejected`
+  names a gift twice, or one that has no line in it. So a gift that was ever claimed has to stay in
+  the records. If it was entered by mistake, set its amount to 0.

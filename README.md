@@ -88,8 +88,9 @@ claimed, and whatever you still hold for it is repaid. So if the tax office neve
 reject its line before you make the next claim.
 
 A change is refused if there's no such claim or it's withdrawn, if a gift has no line in it or is
-already rejected there, or if the files would then be refused for a claim, other than for its date.
-So an addition can't be dropped if that leaves more repaid for its gift than was received.
+already rejected there, or if the files would then be refused for a claim, other than for the new
+claim's date. So an addition can't be dropped if that leaves more repaid for its gift than was
+received.
 
 ## Before you ask for a declaration
 
@@ -166,13 +167,30 @@ space for each tab. The records file is never rewritten. Gift ids are matched ex
 ## Mending a slip in the records
 
 The slips below are refused like any other fault in the files. The exit code is 1 and nothing is
-saved, whether you ask for a claim, the history, a withdrawal or a rejection. Files that an earlier
-version accepted may have them.
+saved, whether you ask for a claim, the history, a withdrawal or a rejection. A change is judged by
+the files as they'd be after it. Files that an earlier version accepted may have these slips.
 
 **`a cancellation names "A Lee", who has no declaration`.** That cancellation would end nothing, so
 the donor's gifts might still be claimed. Find their declaration, and write the name in the same way
 on it, on the cancellation and on their gifts. Its dates don't matter. If it was never entered,
 enter it. If the donor never signed one, take the cancellation out.
+
+**`claim 1 has a line for gift G1, which is dated after that claim`.** An addition or a repayment
+can't be older than its gift, though the same day is fine, and dropped lines don't count.
+
+- If the id was reused, as when a spreadsheet is renumbered, put the old gift back under the id that
+  it was claimed with. Give the new gift an id that was never used, and move its refunds, benefits
+  and any entry in `disallowed` to that id.
+- If the gift's date or the claim's was mistyped, correct it.
+- If the claim was never sent or the line was turned down, withdraw or reject it. Don't do that just
+  to get past the refusal: money that you really received would no longer count. A change is refused
+  while another such line is left, so if several claims have them, mark each `withdrawn` or
+  `rejected` in the claims file by hand.
+
+**These checks can't catch every wrong name or reused id.** A cancellation under the name of another
+declaration ends that one, and leaves the donor's own. A wrong name on a gift or a declaration just
+leaves gifts with no declaration. And a reused id passes if the new gift is no later than the claims
+that name it, so never renumber a gift that has been claimed.
 
 ## The library
 
@@ -222,6 +240,7 @@ claim and the total `held`. To keep a change, use its `claims()` as your past cl
   additions were all dropped.
 - For each gift, the claim repays exactly what's held beyond what it earns, and adds exactly what's
   missing unless it's too old. So it never repays more than is held.
+- No line that counts, in a past claim or the new one, is dated before its gift.
 - Once a claim is among the past claims, with no line dropped, the next one has nothing for a gift
   whose verdict, amounts and deadline haven't changed.
 - A disallowed gift is never claimed, uses none of the yearly limit and is in neither warning. All
@@ -243,7 +262,8 @@ claim and the total `held`. To keep a change, use its `claims()` as your past cl
   total held is the sum of the nets.
 - It refuses a change to a claim that's missing or withdrawn.
 - It refuses input that would have one of the faults at the end of NOTES.md once the change is made,
-  except that a past claim may have any date. It accepts all else, within the same nine trillion.
+  except that a past claim may be dated after the day given. It accepts all else, within the same
+  nine trillion.
 
 **Proved** of the command: it changes no file without `--record`, and a new claim uses the date and
 the warning period from its options.
@@ -268,11 +288,11 @@ deadline is applied to the new claim only, so a past claim that was made too lat
   all, through crashes and simultaneous runs.
 
 Generated histories are compared with a separate model. They vary the scheme, the warning period and
-how each name is written, and include claims that were made by hand, never sent, withdrawn or partly
-rejected. Each review is also compared with the one that it would be had the dropped lines never
-been made. On drawn gifts, a test adds the declarations that the report asks for, and compares
-what's lost with what it showed at risk. test/large.py makes and changes claims on 200,000 gifts,
-and test/caller.sh uses the library from another project.
+how each name is written. They include reused ids, and claims that were made by hand, never sent,
+withdrawn or partly rejected. Each review is also compared with the one that it would be had the
+dropped lines never been made. On drawn gifts, a test adds the declarations that the report asks
+for, and compares what's lost with what it showed at risk. test/large.py makes and changes claims on
+200,000 gifts, and test/caller.sh uses the library from another project.
 
 **Checked as it runs:** each value's own limits, such as that an amount isn't negative, that
 periods are in order, and that a declaration or a cancellation has a name. Beyond nine trillion, an

@@ -195,7 +195,26 @@ pub fn next_claim(findings: [Finding], past: [Claim], today: Date) -> Claim {
     }
   }
 
+  check_gift_dates(past, findings)
   next
+}
+
+// A line that's older than its gift was made for another gift with the same id. It would count as
+// this one's top-up, which would then never be claimed.
+fn check_gift_dates(past: [Claim], findings: [Finding]) {
+  proved require has_distinct_ids(findings)
+  proved require every made in past { made.has_sound_rejections() }
+  claim succeeds == every made in past { made.follows(findings.map(finding => finding.gift)) }
+
+  dates = Map.of(findings, finding => (finding.gift.id, finding.gift.date))
+  for made in past {
+    dropped = dropped_gifts(made)
+    for line in made.additions + made.repayments {
+      if dates.get(line.gift) is some(given) and given > made.date and not dropped.has(line.gift) {
+        fail Problem.later_gift(made.number, line.gift)
+      }
+    }
+  }
 }
 
 // Once a claim is made, the charity holds no more for a gift than it earns, and nothing less unless

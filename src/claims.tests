@@ -201,6 +201,13 @@ test "a claim whose lines are all rejected still holds back the date" {
   expect station.preview("2020-12-31") fails Problem.later_claim(1)
 }
 
+test "an addition or a repayment that's older than its gift is refused, unless it's dropped" {
+  early = Claim { ..each(claimed(2, 5), repaid(2, 5)), date: day("2020-05-31") }
+  expect lines_after([claimed(1, 25), early]) fails Problem.later_gift(2, "a")
+  expect lines_after([claimed(1, 25), each(withdrawn(early), rejecting(early))]) == ""
+  expect lines_after([Claim { ..claimed(1, 25), date: day("2020-06-01") }]) == ""
+}
+
 test "a faulty rejection is refused, even in a withdrawn claim" {
   made = each(claimed(1, 25), withdrawn(claimed(1, 25)))
   expect lines_after([rejecting(made, ["a", "a"])]) fails Problem.already_rejected(1, "a")
