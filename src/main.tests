@@ -621,7 +621,7 @@ test "dropped lines and disallowed gifts are put right in one claim" with scenar
 
       Repayments
       Gift  Donor  Given        Amount  Top-up  Note
-      G1    Ann    2021-06-01   200.00   50.00  disallowed by the tax office
+      G1    Ann    2021-06-01   200.00   50.00  disallowed by the tax office; too old to claim again
       G3    Ann    2025-06-01  1000.00  250.00  disallowed by the tax office
       G6    Ann    2026-06-01    80.00    5.00  partly refunded
 
@@ -1253,5 +1253,50 @@ test "a claim may be dated on its gift's day, and a line that's older may be dro
 
         """,
     }
+  })
+}
+
+// G2's deadline is the claim's date, and the others' was a year before.
+test "a repayment says that it's too old to claim again, wherever it's written" with scenarios {
+  with_example(() => {
+    write_files(
+      [
+        `"gifts": [{"id": "G1", "donor": "Ann", "date": "2021-06-01", "amount": 1000},`,
+        `{"id": "G2", "donor": "Ann", "date": "2022-04-06", "amount": 200},`,
+        `{"id": "G3", "donor": "Cora", "date": "2022-04-05", "amount": 500}],`,
+        `"declarations": [{"donor": "Anne", "signed": "2021-06-01", "covers_from": "2021-06-01"},`,
+        `{"donor": "Cora", "signed": "2021-06-01", "covers_from": "2021-06-01"}],`,
+        `"refunds": [{"gift": "G3", "amount": 100}]`,
+      ],
+      `[{"number": 1, "date": "2022-07-01", "additions": [{"gift": "G1", "amount": 250},`
+        + `{"gift": "G2", "amount": 50}, {"gift": "G3", "amount": 125}]}]`,
+    )
+    command = "records claims --on 2027-04-05"
+    previewed = json.decode<Review>(run_command("{command} --json").stdout).next_claim
+    expect run_command("{command} --record") == CommandResult {
+      stdout: """
+        Claim 2, dated 2027-04-05
+
+        Repayments
+        Gift  Donor  Given        Amount  Top-up  Note
+        G1    Ann    2021-06-01  1000.00  250.00  no declaration; too old to claim again
+        G3    Cora   2022-04-05   400.00   25.00  partly refunded; too old to claim again
+        G2    Ann    2022-04-06   200.00   50.00  no declaration
+
+        Added 0.00, repaid 325.00: 325.00 to pay.
+
+        About to become too old
+        Gift  Donor  Given       Amount  At stake  Note
+        G2    Ann    2022-04-06  200.00     50.00  needs a declaration and a claim by 2027-04-05
+
+        """,
+    }
+
+    expect saved_claims()[1] == previewed
+    expect previewed.repayments.map(line => line.note else "") == [
+      "no declaration; too old to claim again",
+      "partly refunded; too old to claim again",
+      "no declaration",
+    ]
   })
 }
