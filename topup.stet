@@ -6,7 +6,7 @@ import time { Date }
 import ./src/bounds { holdings_fit, top_ups_fit }
 import ./src/claims {
   are_consistent, are_numbered, are_real, corrects, held, is_sound_history, next_claim,
-  none_is_later, total_of_lines,
+  none_is_later, total_of_lines, warns_of_final_repayments,
 }
 import ./src/declarations { is_anonymous, is_covered, no_form_is_anonymous }
 import ./src/donors { donor_of }
@@ -174,6 +174,8 @@ pub fn prepare(
     (every made in past { made.follows(records.gifts) })
       and result.next_claim.follows(records.gifts)
   }
+
+  claim if succeeds { warns_of_final_repayments(result.next_claim, result.findings) }
 
   // A disallowed gift is repaid in full whatever its age, and is in neither warning.
   claim if succeeds {

@@ -138,6 +138,17 @@ pub spec fn are_real(lines: [Entry], findings: [Finding]) -> Bool {
   }
 }
 
+// Whether each repayment says that it's for good just when its gift's deadline has passed.
+pub spec fn warns_of_final_repayments(next: Claim, findings: [Finding]) -> Bool {
+  every line in next.repayments {
+    any finding in findings {
+      finding.gift.id == line.gift
+        and line.note is some(note)
+        and note.ends_with("; too old to claim again") == finding.is_too_old(next.date)
+    }
+  }
+}
+
 pub fn next_claim(findings: [Finding], past: [Claim], today: Date) -> Claim {
   proved require has_distinct_ids(findings)
   claim if succeeds { result.number == past.size + 1 and result.date == today }
@@ -148,6 +159,8 @@ pub fn next_claim(findings: [Finding], past: [Claim], today: Date) -> Claim {
   claim if succeeds {
     are_real(result.additions, findings) and are_real(result.repayments, findings)
   }
+
+  claim if succeeds { warns_of_final_repayments(result, findings) }
 
   spec gifts = findings.map(finding => finding.gift)
   claim if succeeds { is_sound_history(past, gifts, today) }

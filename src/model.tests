@@ -181,6 +181,7 @@ fn losses_of(records: Records, qualified: [Gift], listed: [Gift], today: Str) ->
 type Expected {
   additions: Lines = [],
   repayments: Lines = [],
+  repaid_for_good: List<Text> = [],
   expiring: Lines = [],
   at_risk: Lines = [],
 }
@@ -199,13 +200,14 @@ fn expected_on(
     if qualifies { qualified.push(given) }
     due = if qualifies { top_up_of(records, given) } else { 0 }
     edit balance = bank.get_or_insert(given.id, 0)
+    deadline =
+      end_of_year(records.scheme, year_of(records.scheme, given) + records.scheme.years_to_claim)
     if balance > due {
       expected.repayments.push((given.id, balance - due))
+      if today > deadline { expected.repaid_for_good.push(given.id) }
       balance = due
     }
 
-    deadline =
-      end_of_year(records.scheme, year_of(records.scheme, given) + records.scheme.years_to_claim)
     if today > deadline { continue }
     at_stake = top_up_of(records, given) - balance
     if could_qualify and at_stake > 0 and days_after(today, warning_days) >= deadline {
@@ -367,6 +369,9 @@ fn History.preview(self) -> (Claim, Map<Text, Int>) {
   expect expected_on(@records, edit bank, @today(), @warning_days) == Expected {
     additions: lines_of(review.next_claim.additions),
     repayments: lines_of(review.next_claim.repayments),
+    repaid_for_good: review.next_claim.repayments
+      .filter(line => (line.note else "").ends_with("; too old to claim again"))
+      .map(line => line.gift),
     expiring: review.expiring.map(warning => (warning.gift.id, warning.at_stake.units)),
     at_risk: review.at_risk.map(risk => (risk.gift.id, risk.top_up.units)),
   }
