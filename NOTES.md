@@ -28,6 +28,7 @@ None.
     changes no answer.
 16. No claim is prepared while a cancellation matches no declaration, or a line that counts is older
     than its gift.
+17. A repayment says that it's too old to claim again just when its gift's deadline has passed.
 
 ## Other rules
 - The scheme is shaped like the United Kingdom's Gift Aid, with every figure supplied: a top-up that

@@ -36,6 +36,10 @@ G2    Bryn   2022-12-24  200.00     50.00  needs a declaration and a claim by 20
 In every table, Amount is the gift less all its refunds. In the JSON, a gift's `amount` is the whole
 gift.
 
+A repayment's note ends with `; too old to claim again` if its gift's deadline is before the claim's
+date. **Check the records for such a gift before you send the claim,** since mending a slip
+afterward brings nothing back.
+
 That command changes nothing. When you send the claim, add `--record`, which appends it to the
 claims file so that it isn't made again:
 
@@ -241,6 +245,7 @@ claim and the total `held`. To keep a change, use its `claims()` as your past cl
 - For each gift, the claim repays exactly what's held beyond what it earns, and adds exactly what's
   missing unless it's too old. So it never repays more than is held.
 - No line that counts, in a past claim or the new one, is dated before its gift.
+- A repayment's note ends with `; too old to claim again` just when its gift's deadline has passed.
 - Once a claim is among the past claims, with no line dropped, the next one has nothing for a gift
   whose verdict, amounts and deadline haven't changed.
 - A disallowed gift is never claimed, uses none of the yearly limit and is in neither warning. All
@@ -273,8 +278,8 @@ tell whether the records are true, or whether the latest claim is missing from t
 deadline is applied to the new claim only, so a past claim that was made too late isn't repaid.
 
 **Only tested:**
-- Which fault a refusal names, the notes on a claim's lines, the order of the lines and of the
-  gifts about to become too old, and that a gift is at most once in each of those lists.
+- Which fault a refusal names, the reasons in the notes on a claim's lines, the order of the lines
+  and of the gifts about to become too old, and that a gift is at most once in each of those lists.
 - Which names are blank, which characters are white space or invisible, which are capitals of which,
   and that each way of typing an accent gives the same donor. These rest on Unicode's tables, and a
   test tries every character. A gift whose name doesn't match, such as `STRAUSS` for `Strauß`, goes

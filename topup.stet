@@ -175,7 +175,9 @@ pub fn prepare(
       and result.next_claim.follows(records.gifts)
   }
 
-  claim if succeeds { warns_of_final_repayments(result.next_claim, result.findings) }
+  claim if succeeds {
+    warns_of_final_repayments(result.next_claim, result.findings)
+  }
 
   // A disallowed gift is repaid in full whatever its age, and is in neither warning.
   claim if succeeds {

@@ -185,6 +185,7 @@ pub fn next_claim(findings: [Finding], past: [Claim], today: Date) -> Claim {
   var next = Claim { number: past.size + 1, date: today }
   for at, finding in findings {
     invariant every done in findings[..at] { corrects(next, done, past) }
+    invariant warns_of_final_repayments(next, findings)
     invariant every left in findings[at..] {
       total_for(next.additions, left.gift.id) == 0 and total_for(next.repayments, left.gift.id) == 0
     }
@@ -197,7 +198,7 @@ pub fn next_claim(findings: [Finding], past: [Claim], today: Date) -> Claim {
       next.repayments.push(Entry {
         gift: id,
         amount: balance - earned,
-        note: repayment_note(finding, balance),
+        note: repayment_note(finding, balance, today),
       })
     } else if earned > balance and not finding.is_too_old(today) {
       next.additions.push(Entry {
@@ -247,8 +248,19 @@ pub proof fn nothing_is_done_twice(first: Claim, second: Claim, finding: Finding
   claim total_for(second.repayments, finding.gift.id) == 0
 }
 
+// After the deadline, mending a slip in the records won't bring the money back.
+fn repayment_note(finding: Finding, balance: Amount, today: Date) -> Text {
+  claim result.ends_with("; too old to claim again") == finding.is_too_old(today)
+
+  reason = repayment_reason(finding, balance)
+
+  // No reason has that ending by itself, since none ends with "in".
+  prove reason[reason.size - 2] != 'i' or reason[reason.size - 1] != 'n'
+  if finding.is_too_old(today) { reason + "; too old to claim again" } else { reason }
+}
+
 // Refunds can't explain a balance that's more than the whole gift would have earned.
-fn repayment_note(finding: Finding, balance: Amount) -> Text {
+fn repayment_reason(finding: Finding, balance: Amount) -> Text {
   if finding.verdict is not :qualifies { return finding.verdict.words }
   if balance <= finding.full_top_up { "partly refunded" } else { "too much was claimed" }
 }

@@ -64,15 +64,18 @@ test "the deadline stops additions, and not repayments" {
   expect prompt.file("2025-04-05") == "a +25.00 first claim"
   expect prompt.file("2030-01-01") == ""
   prompt.records.refunds.push(entry("a", 100))
-  expect prompt.file("2031-01-01") == "a -25.00 refunded"
+  expect prompt.file("2031-01-01") == "a -25.00 refunded; too old to claim again"
 }
 
 test "a disallowed gift is repaid once, even after its deadline" {
   var station = charity()
   _ = station.file("2021-01-01")
   station.records.disallowed.push(ruling("a"))
-  date = each("2022-01-01", "2030-01-01")
-  expect station.file(date) == "a -25.00 disallowed by the tax office"
+  (date, ending) = each(
+    (each("2022-01-01", "2025-04-05"), ""),
+    (each("2025-04-06", "2030-01-01"), "; too old to claim again"),
+  )
+  expect station.file(date) == "a -25.00 disallowed by the tax office{ending}"
   expect station.file(date) == ""
 }
 
