@@ -1300,3 +1300,28 @@ test "a repayment says that it's too old to claim again, wherever it's written" 
     ]
   })
 }
+
+test "a gift with a blank donor is listed as needing a name" with scenarios {
+  with_example(() => {
+    records = [
+      `"gifts": [{"id": "G1", "donor": "", "date": "2022-06-01", "amount": 100},`,
+      `{"id": "G2", "donor": "Bryn", "date": "2022-06-02", "amount": 40},`,
+      `{"id": "G3", "donor": " \u200b", "date": "2022-06-03", "amount": 20}]`,
+    ]
+
+    expect printed_for(records, "[]") == """
+      Nothing to claim or repay on 2027-01-09.
+
+      About to become too old
+      Gift  Donor  Given       Amount  At stake  Note
+      G1           2022-06-01  100.00     25.00  needs a name, a declaration and a claim by 2027-04-05
+      G2    Bryn   2022-06-02   40.00     10.00  needs a declaration and a claim by 2027-04-05
+      G3     \u{200b}      2022-06-03   20.00      5.00  needs a name, a declaration and a claim by 2027-04-05
+
+      """
+
+    review = json.decode<Review>(printed_for(records, "[]", "--json"))
+    expect review.expiring.map(warning => warning.verdict)
+      == [:undeclared, :undeclared, :undeclared]
+  })
+}
