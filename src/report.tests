@@ -230,6 +230,31 @@ fn Books.declare_year_of(edit self, given: Gift) {
   @records.declarations.push(Declaration { ..form, covers_to: day("{year + 1}-04-05") })
 }
 
+// The first four are blank.
+const odd_names: List<Text> = ["", " \t", "\u{200b}", "\u{ad}\u{a0}", "\u{feff}cat", "-"]
+
+// There are no benefits, since a donor's listed gifts may not all fit in the yearly limit.
+test "a warning asks for just what it takes for its gift to earn a top-up" (
+  drawn: [DrawnGift; 6],
+  renamed: [Choice?; 6],
+) {
+  var books = Books(drawn)
+  books.records.benefits.clear()
+  for at, choice in renamed {
+    if choice is some(name) { books.records.gifts[at].donor = odd_names[name] }
+  }
+
+  (_, table) = summary(books.review(400)).cut_text("About to become too old")
+  for words in rows_in(table else "") {
+    edit given = books.records.gifts.first_where(each => each.id == words[0])
+      else panic("a listed gift is in the records")
+    expect words.has("name,") == odd_names[..4].has(given.donor)
+    if words.has("name,") { given.donor = "dev" }
+    if words.has("declaration") { books.declare_year_of(copy given) }
+    expect books.review(400).findings.any(found => found.gift.id == words[0] and found.earned() > 0)
+  }
+}
+
 const later_limits: List<Amount?> = [500, none, 0, 300, 600, 900]
 
 // The terms change partway through a tax year, and may then give no top-up at all.
