@@ -132,7 +132,7 @@ decimal places. A field marked ? may be left out, and an unknown field is refuse
 | `scheme` | `year_ends`, `years_to_claim`, `periods` | A gift can be claimed until that many years after its tax year ends. |
 | a period | `from`, `tax_percent`, `benefit_bands`, `yearly_benefit_limit`? | The terms for gifts from that date on, in order of date. At 20% tax, a gift of 80 earns 20. The yearly limit is for each donor. |
 | a band | `above`, `base`?, `percent`? | A gift of more than `above` may bring benefits of `base` plus `percent` of the excess. Bands are in rising order, and the highest that a gift reaches applies. |
-| `gifts` | `id`, `donor`, `date`, `amount` | A gift whose `donor` is blank is never claimed. |
+| `gifts` | `id`, `donor`, `date`, `amount` | A gift whose `donor` is blank is never claimed. Near its deadline, the report says that it needs a name as well as a declaration. |
 | `declarations`? | `donor`, `signed`, `covers_from`, `covers_to`? | Both ends are included. To backdate one, put `covers_from` before `signed`. |
 | `cancellations`? | `donor`, `received`, `applies_from` | Ends the donor's earlier declarations, for gifts from that date on. |
 | `refunds`?, `benefits`? | `gift`, `amount`, `note`? | A gift may have several of each. |

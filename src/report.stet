@@ -1,6 +1,7 @@
 // Lays out a Review or a History for the treasurer to read.
 import unicode { Align }
 import /topup { Claim, Entry, Finding, History, Outcome, Review }
+import ./donors { is_blank_name }
 
 type Findings { by_gift: Map<Text, Finding> }
 
@@ -41,6 +42,7 @@ fn expiring(review: Review, findings: Findings) -> Text {
     action = match warning.verdict {
       :qualifies => "send this claim"
       :canceled => "canceled; needs a new declaration and a claim"
+      :undeclared if is_blank_name(warning.gift.donor) => "needs a name, a declaration and a claim"
       else => "needs a declaration and a claim"
     }
 
