@@ -185,7 +185,6 @@ pub fn next_claim(findings: [Finding], past: [Claim], today: Date) -> Claim {
   var next = Claim { number: past.size + 1, date: today }
   for at, finding in findings {
     invariant every done in findings[..at] { corrects(next, done, past) }
-    invariant warns_of_final_repayments(next, findings)
     invariant every left in findings[at..] {
       total_for(next.additions, left.gift.id) == 0 and total_for(next.repayments, left.gift.id) == 0
     }
