@@ -242,6 +242,8 @@ pub fn prepare(
     }
   }
 
+  // Only what's held is repaid, and that came from an addition that counts.
+  prove every line in next.repayments { held(past, line.gift) > 0 }
   proof holdings_fit(past, findings.map(finding => finding.gift))
   proof top_ups_fit(findings, records, today)
   additions = Totals(next.additions, ids_of(findings))
