@@ -85,9 +85,9 @@ None.
 - The history is refused if a claim's total, even a withdrawn one's, is too large to work with.
 - Nothing is prepared if two gifts share an id; a gift is older than the first period or is refunded
   beyond its amount; a refund, benefit, entry in `disallowed` or line of a past claim, even a
-  dropped one, names an unknown gift; a cancellation's name matches that of no declaration;
-  past claims aren't numbered 1, 2, 3 and so on, or, without their dropped lines, repay more than
-  they claimed for a gift; a line that isn't dropped, even one for 0.00, is for a gift that's dated
-  after its claim; a claim that isn't withdrawn is dated after the new one; or a claim's `rejected`
-  names a gift twice, or one that has no line in it. So a gift that was ever claimed has to stay in
-  the records. If it was entered by mistake, set its amount to 0.
+  dropped one, names an unknown gift; a cancellation's name matches that of no declaration; past
+  claims aren't numbered 1, 2, 3 and so on, or, without their dropped lines, repay more than they
+  claimed for a gift; a line that isn't dropped, even one for 0.00, is for a gift that's dated after
+  its claim; a claim that isn't withdrawn is dated after the new one; or a claim's `rejected` names
+  a gift twice, or one that has no line in it. So a gift that was ever claimed has to stay in the
+  records. If it was entered by mistake, set its amount to 0.

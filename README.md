@@ -192,9 +192,9 @@ can't be older than its gift, though the same day is fine, and dropped lines don
   `rejected` in the claims file by hand.
 
 **These checks can't catch every wrong name or reused id.** A cancellation under the name of another
-declaration ends that one, and leaves the donor's own. A wrong name on a gift or a declaration just
-leaves gifts with no declaration. And a reused id passes if the new gift is no later than the claims
-that name it, so never renumber a gift that has been claimed.
+declaration ends that one, and leaves the donor's own. A wrong name on a gift or a declaration isn't
+refused, and can leave a gift with no declaration, or with someone else's. And a reused id passes if
+the new gift is no later than the claims that name it, so never renumber a gift that was claimed.
 
 ## The library
 
@@ -233,9 +233,9 @@ claim and the total `held`. To keep a change, use its `claims()` as your past cl
   yearly limit in order of date and then of id. A gift with no donor is never claimed.
 - Two names that aren't blank are the same donor just when they have the same words in the same
   order, once invisible characters are taken out, accents are put in Unicode's decomposed form and
-  capitals are made small. Adding an invisible character to any name changes nothing. That holds for
-  declarations, cancellations, the yearly limit and the gifts at risk. What Unicode's tables say of
-  each character is only tested: see below.
+  capitals are made small. An invisible character never changes whose name it is, or whether it's
+  blank. That holds for declarations, cancellations, the yearly limit and the gifts at risk. What
+  Unicode's tables say of each character is only tested: see below.
 - Each gift has the verdict that the records imply, including the reason why it doesn't qualify.
 - A gift's top-up is at the rate in force when it was given, on the part that wasn't refunded,
   rounded down to the penny.
@@ -287,8 +287,8 @@ deadline is applied to the new claim only, so a past claim that was made too lat
 - Reading the options and the files, including the refusal of a misspelled or missing field.
 - That the command hands the library all of the records and past claims, and withdraws or rejects
   just what its options name.
-- The printed report, history and JSON, including that each Amount is the gift less its refunds, and
-  the exit codes.
+- The printed report, history and JSON, including that each Amount is the gift less its refunds and
+  what each warning asks for, and the exit codes.
 - That `--record` saves the printed claim or change, and keeps all that was there, whole or not at
   all, through crashes and simultaneous runs.
 
