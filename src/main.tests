@@ -3,27 +3,11 @@ import server/scenarios {
   CommandResult, check_all_or_nothing, check_concurrent, read_file, run_command, start_command,
   write_file,
 }
+import ./command/setup {
+  edit_claims, edit_records, example_claims, example_records, example_report, expect_refused,
+  preview, record, refusal, saved_claims, with_example,
+}
 import ./samples { day }
-
-const example_records: [u8] = embed "../example/records.json"
-const example_claims: [u8] = embed "../example/claims.json"
-const example_report: [u8] = embed "../example/expected.txt"
-
-const preview = "records claims --on 2027-01-09"
-const record = "records claims --on 2027-01-09 --record"
-
-fn with_example(scene: fn()) {
-  files = [("records", example_records), ("claims", example_claims)]
-  scenarios.run(main, autostart: false, files: files, scene)
-}
-
-fn edit_records(from: Str, to: Str) { write_file("records", example_records.replace(from, to)) }
-
-fn edit_claims(from: Str, to: Str) { write_file("claims", example_claims.replace(from, to)) }
-
-fn refusal(exit_code: u8, message: Str) -> CommandResult {
-  CommandResult { exit_code, stderr: "topup: {message}\n" }
-}
 
 test "the example's claim is printed, and nothing is saved" with scenarios {
   with_example(() => {
@@ -95,13 +79,6 @@ test "faulty input is refused, with the reason" with scenarios {
     write_file("claims", "")
     expect run_command(preview) == refusal(1, "in the claims file, must be JSON, but is empty")
   })
-}
-
-// Both ways of running refuse the files, and leave the claims as they were.
-fn expect_refused(message: Str, options: Str = "") {
-  before = read_file("claims")
-  expect run_command("{each(preview, record)} {options}") == refusal(1, message)
-  expect read_file("claims") == before
 }
 
 // If one of these were ignored, its gifts would be claimed or repaid a second time.
@@ -248,10 +225,6 @@ test "each fault in the past claims is named" with scenarios {
     edit_claims(from, to)
     expect_refused(message)
   })
-}
-
-fn saved_claims() -> List<Claim> {
-  json.decode<List<Claim>>(read_file("claims") else panic("the claims file is never removed"))
 }
 
 test "a recorded claim is the one that was printed, and isn't made again" with scenarios {
