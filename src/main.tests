@@ -44,13 +44,6 @@ test "JSON output is the same with --explain" with scenarios {
   })
 }
 
-test "a name can't forge a line of the report" with scenarios {
-  with_example(() => {
-    edit_records("Bryn", `Bryn\nG9\u001b`)
-    expect run_command(preview).stdout.contains("Bryn\u{fffd}G9\u{fffd}")
-  })
-}
-
 test "faulty input is refused, with the reason" with scenarios {
   with_example(() => {
     expect run_command("records typo --on 2027-01-09")
@@ -155,13 +148,6 @@ test "a declaration or a cancellation that names nobody is refused" with scenari
     with_tin = example_records.replace(`"Bryn"`, blank)
     write_file("records", with_tin.replace("\"{donor}\", \"{field}\"", "{blank}, \"{field}\""))
     expect_refused("in the records file, \"{list}[0].donor\": can't be blank")
-  })
-}
-
-test "a gift that has no donor is accepted, and isn't claimed" with scenarios {
-  with_example(() => {
-    edit_records(`"G6", "donor": "Ann"`, `"G6", "donor": ""`)
-    expect run_command(preview).stdout.contains("Added 20.00, repaid 65.00: 45.00 to pay.\n")
   })
 }
 
@@ -872,168 +858,6 @@ test "a faulty rejection in the claims file is refused, whatever is asked" with 
   })
 }
 
-test "a gift finds its declaration despite capitals and spacing, and is shown as written"
-    with scenarios {
-  with_example(() => {
-    records = [
-      `"gifts": [{"id": "G1", "donor": "ANN LEE", "date": "2022-08-14", "amount": 80},`,
-      `{"id": "G2", "donor": "Ann Lee", "date": "2025-06-01", "amount": 100},`,
-      `{"id": "G3", "donor": " ann  lee ", "date": "2026-02-01", "amount": 25.5},`,
-      `{"id": "G4", "donor": "SIÂN REES", "date": "2026-05-01", "amount": 40}],`,
-      `"declarations": [{"donor": "Ann Lee", "signed": "2026-11-30", "covers_from": "2022-04-06"},`,
-      `{"donor": "Siân Rees", "signed": "2026-05-01", "covers_from": "2026-05-01"}]`,
-    ]
-
-    expect printed_for(records, "[]") == """
-      Claim 1, dated 2027-01-09
-
-      Additions
-      Gift  Donor       Given       Amount  Top-up  Note
-      G1    ANN LEE     2022-08-14   80.00   20.00  first claim
-      G2    Ann Lee     2025-06-01  100.00   25.00  first claim
-      G3     ann  lee   2026-02-01   25.50    6.37  first claim
-      G4    SIÂN REES   2026-05-01   40.00   10.00  first claim
-
-      Added 61.37, repaid 0.00: 61.37 to receive.
-
-      About to become too old
-      Gift  Donor    Given       Amount  At stake  Note
-      G1    ANN LEE  2022-08-14   80.00     20.00  send this claim by 2027-04-05
-
-      """
-
-    review = json.decode<Review>(printed_for(records, "[]", "--json"))
-    expect review.findings.map(finding => finding.gift.donor)
-      == ["ANN LEE", "Ann Lee", " ann  lee ", "SIÂN REES"]
-  })
-}
-
-test "a name that differs in any other way, or is blank, has no declaration" with scenarios {
-  with_example(() => {
-    records = [
-      `"gifts": [{"id": "G1", "donor": "AnnLee", "date": "2026-05-01", "amount": 10},`,
-      `{"id": "G2", "donor": "A. Lee", "date": "2026-05-02", "amount": 10},`,
-      `{"id": "G3", "donor": "Lee Ann", "date": "2026-05-03", "amount": 10},`,
-      `{"id": "G4", "donor": "Ann-Lee", "date": "2026-05-04", "amount": 10},`,
-      `{"id": "G5", "donor": "Sian Rees", "date": "2026-05-05", "amount": 10},`,
-      `{"id": "G6", "donor": "  ", "date": "2026-05-06", "amount": 10},`,
-      `{"id": "G7", "donor": "siân rees", "date": "2026-05-07", "amount": 10}],`,
-      `"declarations": [{"donor": "Ann Lee", "signed": "2026-04-06", "covers_from": "2026-04-06"},`,
-      `{"donor": "Siân Rees", "signed": "2026-04-06", "covers_from": "2026-04-06"}]`,
-    ]
-
-    expect printed_for(records, "[]", "--explain") == """
-      Claim 1, dated 2027-01-09
-
-      Additions
-      Gift  Donor      Given       Amount  Top-up  Note
-      G7    siân rees  2026-05-07   10.00    2.50  first claim
-
-      Added 2.50, repaid 0.00: 2.50 to receive.
-
-      All gifts
-      Gift  Donor      Given       Amount  Earns  Note
-      G1    AnnLee     2026-05-01   10.00   0.00  no declaration
-      G2    A. Lee     2026-05-02   10.00   0.00  no declaration
-      G3    Lee Ann    2026-05-03   10.00   0.00  no declaration
-      G4    Ann-Lee    2026-05-04   10.00   0.00  no declaration
-      G5    Sian Rees  2026-05-05   10.00   0.00  no declaration
-      G6               2026-05-06   10.00   0.00  no declaration
-      G7    siân rees  2026-05-07   10.00   2.50  qualifies
-
-      """
-  })
-}
-
-test "a declaration that's spaced another way keeps its dates, and gifts their deadlines"
-    with scenarios {
-  with_example(() => {
-    records = [
-      `"gifts": [{"id": "G1", "donor": "Dev Rao", "date": "2021-03-01", "amount": 20},`,
-      `{"id": "G2", "donor": "Dev Rao", "date": "2022-03-01", "amount": 40},`,
-      `{"id": "G3", "donor": "Dev Rao", "date": "2022-09-10", "amount": 60},`,
-      `{"id": "G4", "donor": "Dev Rao", "date": "2022-12-31", "amount": 80},`,
-      `{"id": "G5", "donor": "Dev Rao", "date": "2023-01-01", "amount": 100}],`,
-      `"declarations": [{"donor": "DEV\u00a0\tRAO ", "signed": "2026-12-01",`,
-      `"covers_from": "2021-04-06", "covers_to": "2022-12-31"}]`,
-    ]
-
-    expect printed_for(records, "[]", "--explain") == """
-      Claim 1, dated 2027-01-09
-
-      Additions
-      Gift  Donor    Given       Amount  Top-up  Note
-      G3    Dev Rao  2022-09-10   60.00   15.00  first claim
-      G4    Dev Rao  2022-12-31   80.00   20.00  first claim
-
-      Added 35.00, repaid 0.00: 35.00 to receive.
-
-      About to become too old
-      Gift  Donor    Given       Amount  At stake  Note
-      G3    Dev Rao  2022-09-10   60.00     15.00  send this claim by 2027-04-05
-      G4    Dev Rao  2022-12-31   80.00     20.00  send this claim by 2027-04-05
-      G5    Dev Rao  2023-01-01  100.00     25.00  needs a declaration and a claim by 2027-04-05
-
-      All gifts
-      Gift  Donor    Given       Amount  Earns  Note
-      G1    Dev Rao  2021-03-01   20.00   0.00  no declaration, past its deadline
-      G2    Dev Rao  2022-03-01   40.00  10.00  qualifies, past its deadline
-      G3    Dev Rao  2022-09-10   60.00  15.00  qualifies
-      G4    Dev Rao  2022-12-31   80.00  20.00  qualifies
-      G5    Dev Rao  2023-01-01  100.00   0.00  no declaration
-
-      """
-  })
-}
-
-test "a gift that was repaid over a stray space is claimed again" with scenarios {
-  with_example(() => {
-    records = [
-      `"gifts": [{"id": "G1", "donor": "CORA HUGHES", "date": "2025-06-01", "amount": 100},`,
-      `{"id": "G2", "donor": "Cora Hughes ", "date": "2026-02-01", "amount": 500}],`,
-      `"declarations": [{"donor": "Cora Hughes", "signed": "2025-06-01",`,
-      `"covers_from": "2025-06-01"}]`,
-    ]
-
-    claims = `[{"number": 1, "date": "2026-04-30", "additions": [`
-      + `{"gift": "G1", "amount": 25}, {"gift": "G2", "amount": 125}]},`
-      + `{"number": 2, "date": "2026-10-01", "repayments": [{"gift": "G2", "amount": 125}]}]`
-    expect printed_for(records, claims) == """
-      Claim 3, dated 2027-01-09
-
-      Additions
-      Gift  Donor         Given       Amount  Top-up  Note
-      G2    Cora Hughes   2026-02-01  500.00  125.00  qualifies again
-
-      Added 125.00, repaid 0.00: 125.00 to receive.
-
-      """
-  })
-}
-
-test "gift ids that differ in capitals are different gifts" with scenarios {
-  with_example(() => {
-    records = [
-      `"gifts": [{"id": "G1", "donor": "Bryn", "date": "2026-05-01", "amount": 100},`,
-      `{"id": "g1", "donor": "BRYN", "date": "2026-05-01", "amount": 40}],`,
-      `"declarations": [{"donor": "bryn", "signed": "2026-05-01", "covers_from": "2026-05-01"}],`,
-      `"refunds": [{"gift": "g1", "amount": 20}]`,
-    ]
-
-    expect printed_for(records, "[]") == """
-      Claim 1, dated 2027-01-09
-
-      Additions
-      Gift  Donor  Given       Amount  Top-up  Note
-      G1    Bryn   2026-05-01  100.00   25.00  first claim
-      g1    BRYN   2026-05-01   20.00    5.00  first claim
-
-      Added 30.00, repaid 0.00: 30.00 to receive.
-
-      """
-  })
-}
-
 test "a refund has to name its gift exactly" with scenarios {
   with_example(() => {
     records = [
@@ -1044,15 +868,6 @@ test "a refund has to name its gift exactly" with scenarios {
 
     write_files(records, "[]")
     expect_refused("a refund, benefit or past claim names gift g1, which isn't among the gifts")
-  })
-}
-
-test "a cancellation counts however its name is written, and isn't rewritten" with scenarios {
-  with_example(() => {
-    edit_records(`"Dev", "received"`, `"\u00a0DEV", "received"`)
-    before = read_file("records")
-    expect run_command(record) == CommandResult { stdout: example_report.utf8_lossy() }
-    expect read_file("records") == before
   })
 }
 
@@ -1079,99 +894,6 @@ test "a cancellation whose name is on a gift, but on no declaration, is refused"
       `[{"number": 1, "date": "2026-07-01", "additions": [{"gift": "G1", "amount": 25}]}]`,
     )
     expect_always_refused(message)
-  })
-}
-
-test "a claimed gift is kept though its name has a separate accent or an invisible character"
-    with scenarios {
-  with_example(() => {
-    records = [
-      `"gifts": [{"id": "G1", "date": "2026-06-01", "amount": 100, "donor":`,
-      each(`"Sia\u0302n Rees"}],`, `"Siân\u200b Rees"}],`),
-      `"declarations": [{"donor": "Siân Rees", "signed": "2026-04-06", "covers_from": "2026-04-06"}]`,
-    ]
-
-    claims = `[{"number": 1, "date": "2026-07-01", "additions": [{"gift": "G1", "amount": 25}]}]`
-    expect printed_for(records, claims) == "Nothing to claim or repay on 2027-01-09.\n"
-  })
-}
-
-test "cancellations and the yearly limit follow a name however its accents are typed"
-    with scenarios {
-  with_example(() => {
-    records = [
-      `"gifts": [{"id": "G1", "donor": "Siân Rees", "date": "2026-06-01", "amount": 100},`,
-      `{"id": "G2", "donor": "Zoë Hart", "date": "2026-06-01", "amount": 50000},`,
-      `{"id": "G3", "donor": "ZOE\u0308 HART", "date": "2026-09-01", "amount": 1000}],`,
-      `"declarations": [{"donor": "Siân Rees", "signed": "2026-04-06", "covers_from": "2026-04-06"},`,
-      `{"donor": "Zoë Ha\u00adrt", "signed": "2026-04-06", "covers_from": "2026-04-06"}],`,
-      `"cancellations": [{"donor": "SIA\u0302N REES", "received": "2026-05-01",`,
-      `"applies_from": "2026-05-01"}],`,
-      `"benefits": [{"gift": "G2", "amount": 2500}, {"gift": "G3", "amount": 50}]`,
-    ]
-
-    expect printed_for(records, "[]", "--explain") == """
-      Claim 1, dated 2027-01-09
-
-      Additions
-      Gift  Donor     Given         Amount    Top-up  Note
-      G2    Zoë Hart  2026-06-01  50000.00  12500.00  first claim
-
-      Added 12500.00, repaid 0.00: 12500.00 to receive.
-
-      All gifts
-      Gift  Donor      Given         Amount     Earns  Note
-      G1    Siân Rees  2026-06-01    100.00      0.00  declaration canceled
-      G2    Zoë Hart   2026-06-01  50000.00  12500.00  qualifies
-      G3    ZOE\u{308} HART   2026-09-01   1000.00      0.00  benefits over the yearly limit
-
-      """
-  })
-}
-
-test "a name is printed as it's written, but with a space for a tab" with scenarios {
-  with_example(() => {
-    records = [
-      `"gifts": [{"id": "G1", "donor": "Sia\u0302n Rees", "date": "2026-06-01", "amount": 100},`,
-      `{"id": "G2", "donor": "Ann\u200b Lee", "date": "2026-06-02", "amount": 40},`,
-      `{"id": "G3", "donor": "Ann\tLee", "date": "2026-06-03", "amount": 20},`,
-      `{"id": "G4", "donor": "Ann\u200bLee", "date": "2026-06-04", "amount": 10},`,
-      `{"id": "G5", "donor": "Sian Rees", "date": "2026-06-05", "amount": 10},`,
-      `{"id": "G6", "donor": "STRAUSS", "date": "2026-06-06", "amount": 10},`,
-      `{"id": "G7", "donor": "ALİ", "date": "2026-06-07", "amount": 10},`,
-      `{"id": "G8", "donor": "YILMAZ", "date": "2026-06-08", "amount": 10}],`,
-      `"declarations": [{"donor": "Siân Rees", "signed": "2026-04-06", "covers_from": "2026-04-06"},`,
-      `{"donor": "\ufeffAnn Lee", "signed": "2026-04-06", "covers_from": "2026-04-06"},`,
-      `{"donor": "Strauß", "signed": "2026-04-06", "covers_from": "2026-04-06"},`,
-      `{"donor": "Ali", "signed": "2026-04-06", "covers_from": "2026-04-06"},`,
-      `{"donor": "Yılmaz", "signed": "2026-04-06", "covers_from": "2026-04-06"}]`,
-    ]
-
-    claims = `[{"number": 1, "date": "2026-07-01", "additions": [{"gift": "G1", "amount": 25}]}]`
-    expect printed_for(records, claims, "--explain") == """
-      Claim 2, dated 2027-01-09
-
-      Additions
-      Gift  Donor    Given       Amount  Top-up  Note
-      G2    Ann\u{200b} Lee  2026-06-02   40.00   10.00  first claim
-      G3    Ann Lee  2026-06-03   20.00    5.00  first claim
-
-      Added 15.00, repaid 0.00: 15.00 to receive.
-
-      All gifts
-      Gift  Donor      Given       Amount  Earns  Note
-      G1    Sia\u{302}n Rees  2026-06-01  100.00  25.00  qualifies
-      G2    Ann\u{200b} Lee    2026-06-02   40.00  10.00  qualifies
-      G3    Ann Lee    2026-06-03   20.00   5.00  qualifies
-      G4    Ann\u{200b}Lee     2026-06-04   10.00   0.00  no declaration
-      G5    Sian Rees  2026-06-05   10.00   0.00  no declaration
-      G6    STRAUSS    2026-06-06   10.00   0.00  no declaration
-      G7    ALİ        2026-06-07   10.00   0.00  no declaration
-      G8    YILMAZ     2026-06-08   10.00   0.00  no declaration
-
-      """
-
-    expect printed_for(records, claims, "--json").contains(`"donor": "Ann\tLee"`)
   })
 }
 

@@ -30,8 +30,8 @@ pub fn sample_scheme() -> Scheme {
   Scheme { year_ends: YearEnd { month: 4, day: 5 }, years_to_claim: 4, periods: [stepped, sliding] }
 }
 
-pub fn declaration(donor: Str, signed: Str, from: Str) -> Declaration {
-  Declaration { donor, signed: day(signed), covers_from: day(from), covers_to: none }
+pub fn declaration(donor: Str, signed: Str, from: Str, to: Str? = none) -> Declaration {
+  Declaration { donor, signed: day(signed), covers_from: day(from), covers_to: to.map(day) }
 }
 
 pub fn cancellation(donor: Str, received: Str, from: Str) -> Cancellation {
