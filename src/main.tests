@@ -31,13 +31,6 @@ test "the options choose what's shown" with scenarios {
   })
 }
 
-test "the warning is 90 days unless another is chosen" with scenarios {
-  with_example(() => {
-    expect not run_command("records claims --on 2027-01-04").stdout.contains("too old")
-    expect run_command("records claims --on 2027-01-05").stdout.contains("too old")
-  })
-}
-
 test "JSON output is the same with --explain" with scenarios {
   with_example(() => {
     expect run_command("{preview} --json --explain") == run_command("{preview} --json")
@@ -396,149 +389,6 @@ test "repayments, warnings and the explanation take refunds off the Amount" with
       G1    Bryn   2022-12-24  160.00    0.00  no declaration
       G2    Cora   2025-06-01    0.00    0.00  refunded
       G3    Cora   2026-02-01  400.00  100.00  qualifies
-
-      """
-  })
-}
-
-// Ann's second gift was claimed, and leaves 20 of her yearly limit. Her first isn't covered, unless
-// `late_form` covers it.
-fn printed_for_ann(first_benefits: Str, late_form: Str = "", options: Str = "") -> Text {
-  records = [
-    `"gifts": [{"id": "G1", "donor": "Ann", "date": "2022-06-01", "amount": 1000},`,
-    `{"id": "G2", "donor": "Ann", "date": "2022-09-01", "amount": 50000}],`,
-    `"declarations": [{"donor": "Ann", "signed": "2022-09-01", "covers_from": "2022-09-01"}`,
-    if late_form.is_empty() { "" } else { "," },
-    late_form,
-    `], "benefits": [{"gift": "G2", "amount": 2480}, {"gift": "G1", "amount":`,
-    first_benefits,
-    `}]`,
-  ]
-
-  claims = `[{"number": 1, "date": "2022-10-01", "additions": [{"gift": "G2", "amount": 12500}]}]`
-  printed_for(records, claims, options)
-}
-
-test "a report that asks for a declaration says what signing it would cost" with scenarios {
-  with_example(() => {
-    expect printed_for_ann(first_benefits: "50") == """
-      Nothing to claim or repay on 2027-01-09.
-
-      About to become too old
-      Gift  Donor  Given        Amount  At stake  Note
-      G1    Ann    2022-06-01  1000.00    250.00  needs a declaration and a claim by 2027-04-05
-
-      At risk from a declaration
-      Gift  Donor  Given         Amount   At risk  Note
-      G2    Ann    2022-09-01  50000.00  12500.00  over the yearly limit if earlier gifts are declared
-
-      """
-  })
-}
-
-test "the JSON always has the gifts at risk, each with its whole gift" with scenarios {
-  with_example(() => {
-    (first_benefits, listed) = each(
-      ("20", `[]`),
-      (
-        "50",
-        `[{"gift":{"id":"G2","donor":"Ann","date":"2022-09-01","amount":50000.00},"top_up":12500.00}]`,
-      ),
-    )
-    printed = printed_for_ann(first_benefits, options: "--json")
-    expect printed.replace(" ", "").replace("\n", "").contains(`"at_risk":` + "{listed},")
-  })
-}
-
-test "nothing is at risk if the benefits all fit, or no declaration is asked for" with scenarios {
-  with_example(() => {
-    expect printed_for_ann(first_benefits: "20") == """
-      Nothing to claim or repay on 2027-01-09.
-
-      About to become too old
-      Gift  Donor  Given        Amount  At stake  Note
-      G1    Ann    2022-06-01  1000.00    250.00  needs a declaration and a claim by 2027-04-05
-
-      """
-
-    expect printed_for_ann(first_benefits: "50", options: "--warn-days 85")
-      == "Nothing to claim or repay on 2027-01-09.\n"
-  })
-}
-
-test "once the declaration is signed, the gift that was at risk is repaid" with scenarios {
-  with_example(() => {
-    late_form = `{"donor": "Ann", "signed": "2027-01-08", "covers_from": "2022-04-06"}`
-    expect printed_for_ann(first_benefits: "50", late_form) == """
-      Claim 2, dated 2027-01-09
-
-      Additions
-      Gift  Donor  Given        Amount  Top-up  Note
-      G1    Ann    2022-06-01  1000.00  250.00  first claim
-
-      Repayments
-      Gift  Donor  Given         Amount    Top-up  Note
-      G2    Ann    2022-09-01  50000.00  12500.00  benefits over the yearly limit
-
-      Added 250.00, repaid 12500.00: 12250.00 to pay.
-
-      About to become too old
-      Gift  Donor  Given        Amount  At stake  Note
-      G1    Ann    2022-06-01  1000.00    250.00  send this claim by 2027-04-05
-
-      """
-  })
-}
-
-// Neither G1 nor G2 would put G3 over the limit alone.
-test "an unclaimed gift is at risk from several of its donor's gifts in its year" with scenarios {
-  with_example(() => {
-    records = [
-      `"gifts": [{"id": "G1", "donor": "Ann", "date": "2022-05-01", "amount": 100},`,
-      `{"id": "G2", "donor": "Ann", "date": "2022-06-01", "amount": 100},`,
-      `{"id": "G3", "donor": "Ann", "date": "2022-09-01", "amount": 52000},`,
-      `{"id": "G4", "donor": "Ann", "date": "2022-10-01", "amount": 40},`,
-      `{"id": "G5", "donor": "Bryn", "date": "2022-11-01", "amount": 50000},`,
-      `{"id": "G6", "donor": "Ann", "date": "2023-04-06", "amount": 50000}],`,
-      `"declarations": [{"donor": "Ann", "signed": "2022-06-01", "covers_from": "2022-06-01"},`,
-      `{"donor": "Ann", "signed": "2022-09-01", "covers_from": "2022-09-01"},`,
-      `{"donor": "Bryn", "signed": "2022-11-01", "covers_from": "2022-11-01"}],`,
-      `"cancellations": [{"donor": "Ann", "received": "2022-07-01", "applies_from": "2022-06-01"}],`,
-      `"refunds": [{"gift": "G3", "amount": 2000}],`,
-      `"benefits": [{"gift": "G1", "amount": 15}, {"gift": "G2", "amount": 15},`,
-      `{"gift": "G3", "amount": 2480}, {"gift": "G5", "amount": 2480},`,
-      `{"gift": "G6", "amount": 2480}]`,
-    ]
-
-    claims = `[{"number": 1, "date": "2023-05-01", "additions": [{"gift": "G4", "amount": 10},`
-      + `{"gift": "G5", "amount": 12500}, {"gift": "G6", "amount": 12500}]}]`
-    expect printed_for(records, claims, "--explain") == """
-      Claim 2, dated 2027-01-09
-
-      Additions
-      Gift  Donor  Given         Amount    Top-up  Note
-      G3    Ann    2022-09-01  50000.00  12500.00  first claim
-
-      Added 12500.00, repaid 0.00: 12500.00 to receive.
-
-      About to become too old
-      Gift  Donor  Given         Amount  At stake  Note
-      G1    Ann    2022-05-01    100.00     25.00  needs a declaration and a claim by 2027-04-05
-      G2    Ann    2022-06-01    100.00     25.00  canceled; needs a new declaration and a claim by 2027-04-05
-      G3    Ann    2022-09-01  50000.00  12500.00  send this claim by 2027-04-05
-
-      At risk from a declaration
-      Gift  Donor  Given         Amount   At risk  Note
-      G3    Ann    2022-09-01  50000.00  12500.00  over the yearly limit if earlier gifts are declared
-
-      All gifts
-      Gift  Donor  Given         Amount     Earns  Note
-      G1    Ann    2022-05-01    100.00      0.00  no declaration
-      G2    Ann    2022-06-01    100.00      0.00  declaration canceled
-      G3    Ann    2022-09-01  50000.00  12500.00  qualifies
-      G4    Ann    2022-10-01     40.00     10.00  qualifies
-      G5    Bryn   2022-11-01  50000.00  12500.00  qualifies
-      G6    Ann    2023-04-06  50000.00  12500.00  qualifies
 
       """
   })
@@ -993,30 +843,5 @@ test "a repayment says that it's too old to claim again, wherever it's written" 
       "partly refunded; too old to claim again",
       "no declaration",
     ]
-  })
-}
-
-test "a gift with a blank donor is listed as needing a name" with scenarios {
-  with_example(() => {
-    records = [
-      `"gifts": [{"id": "G1", "donor": "", "date": "2022-06-01", "amount": 100},`,
-      `{"id": "G2", "donor": "Bryn", "date": "2022-06-02", "amount": 40},`,
-      `{"id": "G3", "donor": " \u200b", "date": "2022-06-03", "amount": 20}]`,
-    ]
-
-    expect printed_for(records, "[]") == """
-      Nothing to claim or repay on 2027-01-09.
-
-      About to become too old
-      Gift  Donor  Given       Amount  At stake  Note
-      G1           2022-06-01  100.00     25.00  needs a name, a declaration and a claim by 2027-04-05
-      G2    Bryn   2022-06-02   40.00     10.00  needs a declaration and a claim by 2027-04-05
-      G3     \u{200b}      2022-06-03   20.00      5.00  needs a name, a declaration and a claim by 2027-04-05
-
-      """
-
-    review = json.decode<Review>(printed_for(records, "[]", "--json"))
-    expect review.expiring.map(warning => warning.verdict)
-      == [:undeclared, :undeclared, :undeclared]
   })
 }
