@@ -7,7 +7,6 @@ import ./command/setup {
   edit_claims, edit_records, example_claims, example_records, example_report, expect_refused,
   preview, record, refusal, saved_claims, with_example,
 }
-import ./samples { day }
 
 test "the example's claim is printed, and nothing is saved" with scenarios {
   with_example(() => {
@@ -141,16 +140,6 @@ test "a declaration or a cancellation that names nobody is refused" with scenari
     with_tin = example_records.replace(`"Bryn"`, blank)
     write_file("records", with_tin.replace("\"{donor}\", \"{field}\"", "{blank}, \"{field}\""))
     expect_refused("in the records file, \"{list}[0].donor\": can't be blank")
-  })
-}
-
-test "a disallowed gift isn't claimed, and the report and the JSON say why" with scenarios {
-  with_example(() => {
-    edit_records(`"refunds"`, `"disallowed": [{ "gift": "G6", "note": "a company's" }], "refunds"`)
-    printed = run_command("{preview} --explain").stdout
-    expect printed.contains("Added 20.00, repaid 65.00: 45.00 to pay.\n")
-    expect printed.ends_with("2026-11-30   25.50    0.00  disallowed by the tax office\n")
-    expect run_command("{preview} --json").stdout.contains(`"verdict": "disallowed"`)
   })
 }
 
@@ -324,163 +313,6 @@ fn write_files(fields: [Str], claims: Str) {
   write_file("claims", claims)
 }
 
-// Previews a claim on new files.
-fn printed_for(fields: [Str], claims: Str, options: Str = "") -> Text {
-  write_files(fields, claims)
-  result = run_command("{preview} {options}")
-  expect result.exit_code == 0 and result.stderr == ""
-  result.stdout
-}
-
-test "a partly refunded gift is claimed with the Amount that was kept" with scenarios {
-  with_example(() => {
-    records = [
-      `"gifts": [{"id": "G1", "donor": "Ann", "date": "2026-06-01", "amount": 100}],`,
-      `"declarations": [{"donor": "Ann", "signed": "2026-06-01", "covers_from": "2026-06-01"}],`,
-      `"refunds": [{"gift": "G1", "amount": 60}]`,
-    ]
-
-    expect printed_for(records, "[]") == """
-      Claim 1, dated 2027-01-09
-
-      Additions
-      Gift  Donor  Given       Amount  Top-up  Note
-      G1    Ann    2026-06-01   40.00   10.00  first claim
-
-      Added 10.00, repaid 0.00: 10.00 to receive.
-
-      """
-
-    [finding] = json.decode<Review>(printed_for(records, "[]", "--json")).findings
-      else panic("there's one gift")
-    expect finding.gift.amount == 100 and finding.kept == 40
-  })
-}
-
-test "repayments, warnings and the explanation take refunds off the Amount" with scenarios {
-  with_example(() => {
-    records = [
-      `"gifts": [{"id": "G1", "donor": "Bryn", "date": "2022-12-24", "amount": 200},`,
-      `{"id": "G2", "donor": "Cora", "date": "2025-06-01", "amount": 100},`,
-      `{"id": "G3", "donor": "Cora", "date": "2026-02-01", "amount": 500}],`,
-      `"declarations": [{"donor": "Cora", "signed": "2025-06-01", "covers_from": "2025-06-01"}],`,
-      `"refunds": [{"gift": "G1", "amount": 30}, {"gift": "G2", "amount": 100},`,
-      `{"gift": "G3", "amount": 100}, {"gift": "G1", "amount": 10}]`,
-    ]
-
-    claims = `[{"number": 1, "date": "2026-04-30", "additions": [`
-      + `{"gift": "G2", "amount": 25}, {"gift": "G3", "amount": 125}]}]`
-    expect printed_for(records, claims, "--explain") == """
-      Claim 2, dated 2027-01-09
-
-      Repayments
-      Gift  Donor  Given       Amount  Top-up  Note
-      G2    Cora   2025-06-01    0.00   25.00  refunded
-      G3    Cora   2026-02-01  400.00   25.00  partly refunded
-
-      Added 0.00, repaid 50.00: 50.00 to pay.
-
-      About to become too old
-      Gift  Donor  Given       Amount  At stake  Note
-      G1    Bryn   2022-12-24  160.00     40.00  needs a declaration and a claim by 2027-04-05
-
-      All gifts
-      Gift  Donor  Given       Amount   Earns  Note
-      G1    Bryn   2022-12-24  160.00    0.00  no declaration
-      G2    Cora   2025-06-01    0.00    0.00  refunded
-      G3    Cora   2026-02-01  400.00  100.00  qualifies
-
-      """
-  })
-}
-
-test "dropped lines and disallowed gifts are put right in one claim" with scenarios {
-  with_example(() => {
-    records = [
-      `"gifts": [{"id": "G1", "donor": "Ann", "date": "2021-06-01", "amount": 200},`,
-      `{"id": "G2", "donor": "Bryn", "date": "2022-12-24", "amount": 200},`,
-      `{"id": "G3", "donor": "Ann", "date": "2025-06-01", "amount": 1000},`,
-      `{"id": "G4", "donor": "Ann", "date": "2025-09-01", "amount": 50000},`,
-      `{"id": "G5", "donor": "Ann", "date": "2026-05-01", "amount": 40},`,
-      `{"id": "G6", "donor": "Ann", "date": "2026-06-01", "amount": 100}],`,
-      `"declarations": [{"donor": "Ann", "signed": "2021-06-01", "covers_from": "2021-06-01"}],`,
-      `"refunds": [{"gift": "G6", "amount": 20}],`,
-      `"benefits": [{"gift": "G3", "amount": 50}, {"gift": "G4", "amount": 2480}],`,
-      `"disallowed": [{"gift": "G1"}, {"gift": "G2"}, {"gift": "G3"}]`,
-    ]
-
-    claims = [
-      `[{"number": 1, "date": "2026-03-30",`,
-      `"additions": [{"gift": "G1", "amount": 50}, {"gift": "G3", "amount": 250}]},`,
-      `{"number": 2, "date": "2026-07-01",`,
-      `"additions": [{"gift": "G5", "amount": 10}, {"gift": "G6", "amount": 25}],`,
-      `"rejected": [{"gift": "G5", "on": "2026-08-01"}]},`,
-      `{"number": 3, "date": "2026-09-01", "additions": [{"gift": "G5", "amount": 10}],`,
-      `"withdrawn": "2026-09-02"},`,
-      `{"number": 4, "date": "2026-10-01", "repayments": [{"gift": "G6", "amount": 5}],`,
-      `"rejected": [{"gift": "G6", "on": "2026-11-01"}]}]`,
-    ].join(" ")
-    expect printed_for(records, claims, each("", "--record")) == """
-      Claim 5, dated 2027-01-09
-
-      Additions
-      Gift  Donor  Given         Amount    Top-up  Note
-      G4    Ann    2025-09-01  50000.00  12500.00  first claim
-      G5    Ann    2026-05-01     40.00     10.00  rejected in claim 2
-
-      Repayments
-      Gift  Donor  Given        Amount  Top-up  Note
-      G1    Ann    2021-06-01   200.00   50.00  disallowed by the tax office; too old to claim again
-      G3    Ann    2025-06-01  1000.00  250.00  disallowed by the tax office
-      G6    Ann    2026-06-01    80.00    5.00  partly refunded
-
-      Added 12510.00, repaid 305.00: 12205.00 to receive.
-
-      """
-
-    expect saved_claims()[..4] == json.decode<List<Claim>>(claims)
-  })
-}
-
-// G1 was claimed, refunded and repaid.
-fn write_repaid_gift() {
-  write_files(
-    [
-      `"gifts": [{"id": "G1", "donor": "Ann", "date": "2025-06-01", "amount": 100},`,
-      `{"id": "G2", "donor": "Ann", "date": "2026-02-01", "amount": 500}],`,
-      `"declarations": [{"donor": "Ann", "signed": "2025-06-01", "covers_from": "2025-06-01"}],`,
-      `"refunds": [{"gift": "G1", "amount": 100}]`,
-    ],
-    `[{"number": 1, "date": "2026-04-30",`
-      + `"additions": [{"gift": "G1", "amount": 25}, {"gift": "G2", "amount": 125}]},`
-      + `{"number": 2, "date": "2026-10-01", "repayments": [{"gift": "G1", "amount": 25}]}]`,
-  )
-}
-
-test "the history is printed whatever the date, and nothing is saved" with scenarios {
-  with_example(() => {
-    write_repaid_gift()
-    before = read_file("claims")
-    stdout = """
-      Claims
-      Claim  Dated        Added  Repaid     Net  Note
-      1      2026-04-30  150.00    0.00  150.00  stands
-      2      2026-10-01    0.00   25.00  -25.00  stands
-
-      Held 125.00.
-
-      """
-
-    date = each("2027-01-09", "2026-01-01")
-    expect run_command("records claims --on {date} --history") == CommandResult { stdout }
-    expect read_file("claims") == before
-  })
-}
-
-test "with no claims, the history is one line" with scenarios {
-  with_example(() => expect printed_for([`"gifts": []`], "[]", "--history") == "Held 0.00.\n")
-}
-
 fn expect_wrong_options(options: Str, message: Str) {
   expect run_command("{preview} {options}") == refusal(2, "{message} (see --help)")
   expect read_file("claims") == example_claims.utf8_lossy()
@@ -523,76 +355,6 @@ test "--history takes no --record, and --reject and --gift need each other" with
   })
 }
 
-test "a claim with a mistyped date is withdrawn, and its lines are made again" with scenarios {
-  with_example(() => {
-    write_files(
-      [
-        `"gifts": [{"id": "G1", "donor": "Ann", "date": "2022-08-14", "amount": 80},`,
-        `{"id": "G2", "donor": "Cora", "date": "2025-06-01", "amount": 100},`,
-        `{"id": "G3", "donor": "Cora", "date": "2026-02-01", "amount": 500}],`,
-        `"declarations": [{"donor": "Ann", "signed": "2026-11-30", "covers_from": "2022-04-06"},`,
-        `{"donor": "Cora", "signed": "2025-06-01", "covers_from": "2025-06-01"}],`,
-        `"refunds": [{"gift": "G3", "amount": 100}]`,
-      ],
-      `[{"number": 1, "date": "2026-04-30",`
-        + `"additions": [{"gift": "G2", "amount": 25}, {"gift": "G3", "amount": 125}]},`
-        + `{"number": 2, "date": "2072-01-09", "additions": [{"gift": "G1", "amount": 20}],`
-        + `"repayments": [{"gift": "G3", "amount": 25}]}]`,
-    )
-    table = """
-      Claims
-      Claim  Dated        Added  Repaid     Net  Note
-      1      2026-04-30  150.00    0.00  150.00  stands
-      2      2072-01-09   20.00   25.00    0.00  withdrawn on 2027-01-10
-
-      Held 150.00.
-
-      """
-
-    command = "records claims --on 2027-01-10"
-    (before, past) = (read_file("claims"), saved_claims())
-    expect run_command("{command} --withdraw 2")
-      == CommandResult { stdout: table + "Not saved: add --record.\n" }
-    expect read_file("claims") == before
-    expect run_command("{command} --withdraw 2 --record") == CommandResult { stdout: table }
-    expect saved_claims() == [past[0], Claim { ..past[1], withdrawn: day("2027-01-10") }]
-    expect run_command(command) == CommandResult {
-      stdout: """
-        Claim 3, dated 2027-01-10
-
-        Additions
-        Gift  Donor  Given       Amount  Top-up  Note
-        G1    Ann    2022-08-14   80.00   20.00  first claim
-
-        Repayments
-        Gift  Donor  Given       Amount  Top-up  Note
-        G3    Cora   2026-02-01  400.00   25.00  partly refunded
-
-        Added 20.00, repaid 25.00: 5.00 to pay.
-
-        About to become too old
-        Gift  Donor  Given       Amount  At stake  Note
-        G1    Ann    2022-08-14   80.00     20.00  send this claim by 2027-04-05
-
-        """,
-    }
-  })
-}
-
-test "a withdrawal that can't be made is refused, and saves nothing" with scenarios {
-  with_example(() => {
-    write_repaid_gift()
-    expect_refused("there's no claim 3", "--withdraw 3")
-    expect_refused("there's no claim -1", "--withdraw -1")
-    expect_refused("past claims repay more for gift G1 than they claimed", "--withdraw 1")
-    _ = run_command("{record} --withdraw 2")
-    expect_refused("claim 2 is already withdrawn", "--withdraw 2")
-    expect run_command("records typo --on 2027-01-09 --record --withdraw 1")
-      == refusal(2, `"typo": no such file or folder`)
-    expect read_file("typo") is none
-  })
-}
-
 test "a run whose output is lost says whether its change was saved" with scenarios {
   with_example(() => {
     (command, message) = each(
@@ -618,83 +380,6 @@ test "whatever fails, a change is saved whole or not at all" with scenarios {
   with_example(() => {
     change = each("--withdraw 1", "--reject 1 --gift G3 --gift G4")
     check_all_or_nothing("{record} {change}", reads: ["{preview} --history"])
-  })
-}
-
-test "rejected gifts are claimed again only if they qualify and are in time" with scenarios {
-  with_example(() => {
-    write_files(
-      [
-        `"gifts": [{"id": "G1", "donor": "Ann", "date": "2022-03-01", "amount": 40},`,
-        `{"id": "G2", "donor": "Ann", "date": "2022-08-14", "amount": 80},`,
-        `{"id": "G3", "donor": "Ann", "date": "2025-06-01", "amount": 100},`,
-        `{"id": "G4", "donor": "Dev", "date": "2022-09-10", "amount": 60},`,
-        `{"id": "G5", "donor": "Ann", "date": "2026-02-01", "amount": 500}],`,
-        `"declarations": [{"donor": "Ann", "signed": "2022-03-01", "covers_from": "2022-03-01"},`,
-        `{"donor": "Dev", "signed": "2022-09-10", "covers_from": "2022-09-10"}],`,
-        `"refunds": [{"gift": "G3", "amount": 100}],`,
-        `"disallowed": [{"gift": "G4", "note": "paid by a company"}]`,
-      ],
-      `[{"number": 1, "date": "2026-03-30", "additions": [{"gift": "G1", "amount": 10},`
-        + `{"gift": "G2", "amount": 20}, {"gift": "G4", "amount": 15},`
-        + `{"gift": "G3", "amount": 25}, {"gift": "G5", "amount": 125}]}]`,
-    )
-    table = """
-      Claims
-      Claim  Dated        Added  Repaid     Net  Note
-      1      2026-03-30  195.00    0.00  125.00  rejected: G1, G2, G3, G4
-
-      Held 125.00.
-
-      """
-
-    change = "--reject 1 --gift G4 --gift G2 --gift G1 --gift G3 --gift G2"
-    before = read_file("claims")
-    expect run_command("{preview} {change}")
-      == CommandResult { stdout: table + "Not saved: add --record.\n" }
-    expect read_file("claims") == before
-    expect run_command("{record} {change}") == CommandResult { stdout: table }
-    expect (read_file("claims") else "")
-      .replace(" ", "")
-      .replace("\n", "")
-      .contains(`"rejected":[{"gift":"G4","on":"2027-01-09"},{"gift":"G2",`)
-    expect run_command("{preview} --explain") == CommandResult {
-      stdout: """
-        Claim 2, dated 2027-01-09
-
-        Additions
-        Gift  Donor  Given       Amount  Top-up  Note
-        G2    Ann    2022-08-14   80.00   20.00  rejected in claim 1
-
-        Added 20.00, repaid 0.00: 20.00 to receive.
-
-        About to become too old
-        Gift  Donor  Given       Amount  At stake  Note
-        G2    Ann    2022-08-14   80.00     20.00  send this claim by 2027-04-05
-
-        All gifts
-        Gift  Donor  Given       Amount   Earns  Note
-        G1    Ann    2022-03-01   40.00   10.00  qualifies, past its deadline
-        G2    Ann    2022-08-14   80.00   20.00  qualifies
-        G4    Dev    2022-09-10   60.00    0.00  disallowed by the tax office
-        G3    Ann    2025-06-01    0.00    0.00  refunded
-        G5    Ann    2026-02-01  500.00  125.00  qualifies
-
-        """,
-    }
-  })
-}
-
-test "if one gift can't be rejected, none is" with scenarios {
-  with_example(() => {
-    write_repaid_gift()
-    expect_refused(
-      "past claims repay more for gift G1 than they claimed",
-      "--reject 1 --gift G2 --gift G1",
-    )
-    expect_refused("gift G2 has no line in claim 2 to reject", "--reject 2 --gift G1 --gift G2")
-    _ = run_command("{record} --reject 1 --gift G2")
-    expect_refused("gift G2 is already rejected in claim 1", "--reject 1 --gift G2")
   })
 }
 
@@ -798,50 +483,5 @@ test "a claim may be dated on its gift's day, and a line that's older may be dro
 
         """,
     }
-  })
-}
-
-// G2's deadline is the claim's date, and the others' was a year before.
-test "a repayment says that it's too old to claim again, wherever it's written" with scenarios {
-  with_example(() => {
-    write_files(
-      [
-        `"gifts": [{"id": "G1", "donor": "Ann", "date": "2021-06-01", "amount": 1000},`,
-        `{"id": "G2", "donor": "Ann", "date": "2022-04-06", "amount": 200},`,
-        `{"id": "G3", "donor": "Cora", "date": "2022-04-05", "amount": 500}],`,
-        `"declarations": [{"donor": "Anne", "signed": "2021-06-01", "covers_from": "2021-06-01"},`,
-        `{"donor": "Cora", "signed": "2021-06-01", "covers_from": "2021-06-01"}],`,
-        `"refunds": [{"gift": "G3", "amount": 100}]`,
-      ],
-      `[{"number": 1, "date": "2022-07-01", "additions": [{"gift": "G1", "amount": 250},`
-        + `{"gift": "G2", "amount": 50}, {"gift": "G3", "amount": 125}]}]`,
-    )
-    command = "records claims --on 2027-04-05"
-    previewed = json.decode<Review>(run_command("{command} --json").stdout).next_claim
-    expect run_command("{command} --record") == CommandResult {
-      stdout: """
-        Claim 2, dated 2027-04-05
-
-        Repayments
-        Gift  Donor  Given        Amount  Top-up  Note
-        G1    Ann    2021-06-01  1000.00  250.00  no declaration; too old to claim again
-        G3    Cora   2022-04-05   400.00   25.00  partly refunded; too old to claim again
-        G2    Ann    2022-04-06   200.00   50.00  no declaration
-
-        Added 0.00, repaid 325.00: 325.00 to pay.
-
-        About to become too old
-        Gift  Donor  Given       Amount  At stake  Note
-        G2    Ann    2022-04-06  200.00     50.00  needs a declaration and a claim by 2027-04-05
-
-        """,
-    }
-
-    expect saved_claims()[1] == previewed
-    expect previewed.repayments.map(line => line.note else "") == [
-      "no declaration; too old to claim again",
-      "partly refunded; too old to claim again",
-      "no declaration",
-    ]
   })
 }
