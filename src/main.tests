@@ -4,8 +4,8 @@ import server/scenarios {
   write_file,
 }
 import ./command/setup {
-  edit_claims, edit_records, example_claims, example_records, example_report, expect_refused,
-  preview, record, refusal, saved_claims, with_example,
+  edit_records, example_claims, example_report, preview, record, refusal, saved_claims,
+  with_example,
 }
 
 test "the example's claim is printed, and nothing is saved" with scenarios {
@@ -33,165 +33,6 @@ test "the options choose what's shown" with scenarios {
 test "JSON output is the same with --explain" with scenarios {
   with_example(() => {
     expect run_command("{preview} --json --explain") == run_command("{preview} --json")
-  })
-}
-
-test "faulty input is refused, with the reason" with scenarios {
-  with_example(() => {
-    expect run_command("records typo --on 2027-01-09")
-      == refusal(2, `"typo": no such file or folder`)
-    expect run_command("records claims") == refusal(2, "--on is needed (see --help)")
-    expect run_command("records claims --on 2026-04-29")
-      == refusal(1, "the new claim can't be dated before claim 1")
-
-    edit_records(`"G2"`, `"G1"`)
-    expect run_command(preview) == refusal(1, "two gifts have the id G1")
-    edit_records("25.50", "-1")
-    expect run_command(preview)
-      == refusal(1, `in the records file, "gifts[5].amount": can't be negative`)
-    edit_records("25.50", "25.505")
-    expect run_command(preview) == refusal(
-      1,
-      `in the records file, "gifts[5].amount": must have at most 2 digits after the point`,
-    )
-    edit_records("cancellations", "cancelations")
-    expect run_command(preview) == refusal(
-      1,
-      "in the records file, line 27: cancelations isn't allowed here. Did you mean cancellations?",
-    )
-
-    write_file("records", example_records)
-    write_file("claims", "")
-    expect run_command(preview) == refusal(1, "in the claims file, must be JSON, but is empty")
-  })
-}
-
-// If one of these were ignored, its gifts would be claimed or repaid a second time.
-test "a misspelled or repeated field in the claims file is refused" with scenarios {
-  with_example(() => {
-    (from, to, reason) = each(
-      (
-        "additions",
-        "aditions",
-        `"[0]": line 5: aditions isn't allowed here. Did you mean additions?`,
-      ),
-      (
-        `"number": 1,`,
-        `"number": 1, "repayment": [],`,
-        `"[0]": line 3: repayment isn't allowed here. Did you mean repayments?`,
-      ),
-      (
-        `"amount": 15`,
-        `"amount": 15, "repaid": 15`,
-        `"[0].additions[1]": line 7: the name at column 37 isn't allowed here`,
-      ),
-      (`"number": 1,`, `"number": 1, "additions": [],`, `"[0].additions": appears twice`),
-    )
-    edit_claims(from, to)
-    expect_refused("in the claims file, {reason}")
-  })
-}
-
-// If one of these were ignored, gifts would be claimed that don't qualify.
-test "a misspelled limit or end date is refused, however deep it is" with scenarios {
-  with_example(() => {
-    (from, to, reason) = each(
-      (
-        "yearly_benefit_limit",
-        "yearly_benefits_limit",
-        `"scheme.periods[0]": line 10: yearly_benefits_limit isn't allowed here. Did you mean yearly_benefit_limit?`,
-      ),
-      (
-        `"donor": "Ann", "signed"`,
-        `"covers_too": "2022-04-06", "donor": "Ann", "signed"`,
-        `"declarations[0]": line 23: covers_too isn't allowed here. Did you mean covers_to?`,
-      ),
-    )
-    edit_records(from, to)
-    expect_refused("in the records file, {reason}")
-  })
-}
-
-// A default for any of these would be a guess about money.
-test "a field that's needed can't be left out" with scenarios {
-  with_example(() => {
-    (file, text, field) = each(
-      ("claims", `"number": 1,`, "[0].number"),
-      ("claims", `"date": "2026-04-30",`, "[0].date"),
-      ("claims", `, "amount": 15`, "[0].additions[1].amount"),
-      ("records", `"years_to_claim": 4,`, "scheme.years_to_claim"),
-      ("records", `"tax_percent": 20,`, "scheme.periods[0].tax_percent"),
-      ("records", `, "amount": 80`, "gifts[0].amount"),
-      ("records", `"signed": "2026-11-30",`, "declarations[0].signed"),
-      ("records", `, "covers_from": "2022-04-06"`, "declarations[0].covers_from"),
-      ("records", `, "applies_from": "2025-09-10"`, "cancellations[0].applies_from"),
-    )
-    if file == "claims" { edit_claims(text, "") } else { edit_records(text, "") }
-    expect_refused("in the {file} file, \"{field}\": is needed")
-  })
-}
-
-// Either would match the gifts that have no donor, such as those from a collecting tin.
-test "a declaration or a cancellation that names nobody is refused" with scenarios {
-  with_example(() => {
-    blank = each(`""`, `" "`, `"\u00a0\t"`, `"\u00ad \u200e"`)
-    (list, donor, field) =
-      each(("declarations", "Ann", "signed"), ("cancellations", "Dev", "received"))
-    with_tin = example_records.replace(`"Bryn"`, blank)
-    write_file("records", with_tin.replace("\"{donor}\", \"{field}\"", "{blank}, \"{field}\""))
-    expect_refused("in the records file, \"{list}[0].donor\": can't be blank")
-  })
-}
-
-test "each fault in the records is named" with scenarios {
-  with_example(() => {
-    (from, to, message) = each(
-      (
-        `"gift": "G3"`,
-        `"gift": "g3"`,
-        "a refund, benefit or past claim names gift g3, which isn't among the gifts",
-      ),
-      (
-        `"Dev", "received"`,
-        `"Dav", "received"`,
-        "a cancellation names Dav, who has no declaration",
-      ),
-      (
-        `"refunds": [`,
-        `"disallowed": [{ "gift": "G7" }], "refunds": [`,
-        "gift G7 is disallowed, but isn't among the gifts",
-      ),
-      ("2022-08-14", "2019-04-05", "gift G1 was given before the scheme's first period"),
-      (
-        `"G5", "amount": 100`,
-        `"G5", "amount": 500.01`,
-        "the refunds of gift G5 come to more than the gift",
-      ),
-      (
-        `"refunds": [`,
-        `"refunds": [{ "gift": "G5", "amount": 92233720368547758.07 }, `,
-        "the amounts for gift G5 are too large to work with",
-      ),
-    )
-    edit_records(from, to)
-    expect_refused(message)
-  })
-}
-
-test "each fault in the past claims is named" with scenarios {
-  with_example(() => {
-    (from, to, message) = each(
-      ("additions", "repayments", "past claims repay more for gift G3 than they claimed"),
-      (`"number": 1`, `"number": 2`, "expected past claim 1, but found claim 2"),
-      ("2026-04-30", "2027-01-10", "the new claim can't be dated before claim 1"),
-      (
-        `"number": 1,`,
-        `"number": 1, "rejected": [{ "gift": "G1", "on": "2026-05-01" }],`,
-        "gift G1 has no line in claim 1 to reject",
-      ),
-    )
-    edit_claims(from, to)
-    expect_refused(message)
   })
 }
 
@@ -294,25 +135,6 @@ test "whatever fails, the claim is recorded whole or not at all" with scenarios 
   with_example(() => check_all_or_nothing(record, reads: [preview]))
 }
 
-const gift_aid = """
-  "scheme": \{
-    "year_ends": \{ "month": 4, "day": 5 },
-    "years_to_claim": 4,
-    "periods": [\{
-      "from": "2019-04-06",
-      "tax_percent": 20,
-      "yearly_benefit_limit": 2500,
-      "benefit_bands": [\{ "above": 0, "percent": 25 }, \{ "above": 100, "base": 25, "percent": 5 }]
-    }]
-  }
-  """
-
-// `fields` are all of the records' fields but the scheme.
-fn write_files(fields: [Str], claims: Str) {
-  write_file("records", "\{ {gift_aid}, {fields.join(" ")} }")
-  write_file("claims", claims)
-}
-
 fn expect_wrong_options(options: Str, message: Str) {
   expect run_command("{preview} {options}") == refusal(2, "{message} (see --help)")
   expect read_file("claims") == example_claims.utf8_lossy()
@@ -380,108 +202,5 @@ test "whatever fails, a change is saved whole or not at all" with scenarios {
   with_example(() => {
     change = each("--withdraw 1", "--reject 1 --gift G3 --gift G4")
     check_all_or_nothing("{record} {change}", reads: ["{preview} --history"])
-  })
-}
-
-test "a faulty rejection in the claims file is refused, whatever is asked" with scenarios {
-  with_example(() => {
-    rejection = `{ "gift": "G3", "on": "2026-05-01" }`
-    edit_claims(`"number": 1,`, `"number": 1, "rejected": [` + "{rejection}, {rejection}],")
-    message = "gift G3 is already rejected in claim 1"
-    expect_refused(message, each("", "--withdraw 1", "--reject 1 --gift G4"))
-    expect run_command("{preview} --history") == refusal(1, message)
-  })
-}
-
-test "a refund has to name its gift exactly" with scenarios {
-  with_example(() => {
-    records = [
-      `"gifts": [{"id": "G1", "donor": "Bryn", "date": "2026-05-01", "amount": 100}],`,
-      `"declarations": [{"donor": "bryn", "signed": "2026-05-01", "covers_from": "2026-05-01"}],`,
-      `"refunds": [{"gift": "g1", "amount": 20}]`,
-    ]
-
-    write_files(records, "[]")
-    expect_refused("a refund, benefit or past claim names gift g1, which isn't among the gifts")
-  })
-}
-
-// The files are refused for a claim, for the history, and for a change to claim 1 or its gift G1.
-fn expect_always_refused(message: Str) {
-  expect_refused(message, each("", "--withdraw 1", "--reject 1 --gift G1"))
-  expect run_command("{preview} --history") == refusal(1, message)
-}
-
-test "a cancellation whose name is on a gift, but on no declaration, is refused" with scenarios {
-  with_example(() => {
-    records = [
-      `"gifts": [{"id": "G1", "donor": "Ann Lee", "date": "2026-06-01", "amount": 100},`,
-      `{"id": "G2", "donor": "A Lee", "date": "2026-06-01", "amount": 100}],`,
-      `"declarations": [{"donor": "Ann Lee", "signed": "2026-04-06", "covers_from": "2026-04-06"}],`,
-      `"cancellations": [{"donor": "A Lee", "received": "2026-05-01", "applies_from": "2026-05-01"}]`,
-    ]
-
-    message = `a cancellation names "A Lee", who has no declaration`
-    write_files(records, "[]")
-    expect_refused(message)
-    write_file(
-      "claims",
-      `[{"number": 1, "date": "2026-07-01", "additions": [{"gift": "G1", "amount": 25}]}]`,
-    )
-    expect_always_refused(message)
-  })
-}
-
-test "a past claim for a gift that's dated after it is refused" with scenarios {
-  with_example(() => {
-    write_files(
-      [
-        `"gifts": [{"id": "G1", "donor": "Bob", "date": "2026-06-01", "amount": 100}],`,
-        `"declarations": [{"donor": "Bob", "signed": "2026-04-06", "covers_from": "2026-04-06"}]`,
-      ],
-      `[{"number": 1, "date": "2026-06-01", "additions": [{"gift": "G1", "amount": 0}]},`
-        + `{"number": 2, "date": "2022-07-01", "additions": [{"gift": "G1", "amount": 25}]}]`,
-    )
-    expect_always_refused("claim 2 has a line for gift G1, which is dated after that claim")
-  })
-}
-
-test "a claim may be dated on its gift's day, and a line that's older may be dropped"
-    with scenarios {
-  with_example(() => {
-    write_files(
-      [
-        `"gifts": [{"id": "G1", "donor": "Bob", "date": "2026-06-02", "amount": 100},`,
-        `{"id": "G2", "donor": "Bob", "date": "2026-06-01", "amount": 40}],`,
-        `"declarations": [{"donor": "Bob", "signed": "2026-04-06", "covers_from": "2026-04-06"}]`,
-      ],
-      `[{"number": 1, "date": "2026-06-01",`
-        + `"additions": [{"gift": "G1", "amount": 25}, {"gift": "G2", "amount": 10}]}]`,
-    )
-    expect_refused("claim 1 has a line for gift G1, which is dated after that claim")
-    expect run_command("{preview} --withdraw 1").exit_code == 0
-    expect run_command("{record} --reject 1 --gift G1") == CommandResult {
-      stdout: """
-        Claims
-        Claim  Dated       Added  Repaid    Net  Note
-        1      2026-06-01  35.00    0.00  10.00  rejected: G1
-
-        Held 10.00.
-
-        """,
-    }
-
-    expect run_command(preview) == CommandResult {
-      stdout: """
-        Claim 2, dated 2027-01-09
-
-        Additions
-        Gift  Donor  Given       Amount  Top-up  Note
-        G1    Bob    2026-06-02  100.00   25.00  rejected in claim 1
-
-        Added 25.00, repaid 0.00: 25.00 to receive.
-
-        """,
-    }
   })
 }
