@@ -1,11 +1,13 @@
-// These tests run the real main on a simulated machine.
-import server/scenarios {
-  CommandResult, check_all_or_nothing, check_concurrent, read_file, run_command, start_command,
-  write_file,
-}
+// The command's options. Its other tests are in command/, with a file for each subject.
+import server/scenarios { CommandResult, read_file, run_command, write_file }
 import ./command/setup {
-  edit_records, example_claims, example_report, preview, record, refusal, saved_claims,
-  with_example,
+  example_claims, example_report, gift_aid, preview, printed, refusal, with_example, with_files,
+}
+import ./samples { declaration, entry, gift }
+
+fn expect_wrong_options(options: Str, message: Str) {
+  expect run_command("{preview} {options}") == refusal(2, "{message} (see --help)")
+  expect read_file("claims") == example_claims.utf8_lossy()
 }
 
 test "the example's claim is printed, and nothing is saved" with scenarios {
@@ -30,114 +32,72 @@ test "the options choose what's shown" with scenarios {
   })
 }
 
+test "the JSON has the whole review" with scenarios {
+  records = Records {
+    scheme: gift_aid(),
+    gifts: [gift("G1", "2022-06-01", 100, "Ann")],
+    declarations: [declaration("Ann", signed: "2026-12-01", from: "2022-04-06")],
+    refunds: [entry("G1", 20)],
+    benefits: [entry("G1", 5)],
+  }
+
+  with_files(records, [], () => {
+    expect printed("--json") == """
+      \{
+        "next_claim": \{
+          "number": 1,
+          "date": "2027-01-09",
+          "additions": [
+            \{
+              "gift": "G1",
+              "amount": 20.00,
+              "note": "first claim"
+            }
+          ],
+          "repayments": []
+        },
+        "added": 20.00,
+        "repaid": 0.00,
+        "expiring": [
+          \{
+            "gift": \{
+              "id": "G1",
+              "donor": "Ann",
+              "date": "2022-06-01",
+              "amount": 100.00
+            },
+            "deadline": "2027-04-05",
+            "at_stake": 20.00,
+            "verdict": "qualifies"
+          }
+        ],
+        "at_risk": [],
+        "findings": [
+          \{
+            "gift": \{
+              "id": "G1",
+              "donor": "Ann",
+              "date": "2022-06-01",
+              "amount": 100.00
+            },
+            "kept": 80.00,
+            "benefits": 5.00,
+            "top_up": 20.00,
+            "full_top_up": 25.00,
+            "verdict": "qualifies",
+            "deadline": "2027-04-05"
+          }
+        ]
+      }
+
+      """
+  })
+}
+
 test "JSON output is the same with --explain" with scenarios {
   with_example(() => {
     expect run_command("{preview} --json --explain") == run_command("{preview} --json")
   })
-}
-
-test "a recorded claim is the one that was printed, and isn't made again" with scenarios {
-  with_example(() => {
-    past = saved_claims()
-    previewed = json.decode<Review>(run_command("{preview} --json").stdout).next_claim
-    expect run_command(record) == CommandResult { stdout: example_report.utf8_lossy() }
-    expect saved_claims() == past + [previewed]
-    expect run_command(record).stdout.starts_with("Nothing to claim or repay on 2027-01-09.\n")
-    expect saved_claims() == past + [previewed]
-  })
-}
-
-test "a claim that stands is printed and saved with no word of what became of it" with scenarios {
-  with_example(() => {
-    written = run_command("{record} --json").stdout + (read_file("claims") else "")
-    expect not written.contains("withdrawn") and not written.contains("rejected")
-  })
-}
-
-test "a claim that only repays, or only adds, is recorded once" with scenarios {
-  with_example(() => {
-    _ = run_command(record)
-    past = saved_claims()
-    (from, to, totals) = each(
-      (`"G5", "amount": 100`, `"G5", "amount": 140`, "Added 0.00, repaid 10.00: 10.00 to pay.\n"),
-      (
-        `"G5", "amount": 100`,
-        `"G5", "amount": 60`,
-        "Added 10.00, repaid 0.00: 10.00 to receive.\n",
-      ),
-    )
-    edit_records(from, to)
-    previewed = json.decode<Review>(run_command("{preview} --json").stdout).next_claim
-    expect run_command(record).stdout.contains(totals)
-    expect saved_claims() == past + [previewed]
-    expect run_command(record).stdout.starts_with("Nothing to claim or repay on 2027-01-09.\n")
-    expect saved_claims() == past + [previewed]
-  })
-}
-
-test "with nothing to claim, recording leaves the claims file exactly as it was" with scenarios {
-  with_example(() => {
-    write_file("claims", "[ ]")
-    expect run_command("records claims --on 2020-01-01 --record")
-      == CommandResult { stdout: "Nothing to claim or repay on 2020-01-01.\n" }
-    expect read_file("claims") == "[ ]"
-  })
-}
-
-test "recording prints just what the preview did, whatever the options" with scenarios {
-  with_example(() => {
-    options = each("--warn-days 85", "--warn-days 2000", "--explain", "--json --warn-days 0")
-    previewed = run_command("{preview} {options}")
-    expect previewed.exit_code == 0 and previewed.stdout != example_report.utf8_lossy()
-    expect run_command("{record} {options}") == previewed
-  })
-}
-
-test "a refused run records nothing, and doesn't start a new history" with scenarios {
-  with_example(() => {
-    expect run_command("records typo --on 2027-01-09 --record")
-      == refusal(2, `"typo": no such file or folder`)
-    expect read_file("typo") is none
-    edit_records(`"G2"`, `"G1"`)
-    expect run_command(record) == refusal(1, "two gifts have the id G1")
-    expect read_file("claims") == example_claims.utf8_lossy()
-  })
-}
-
-test "a run whose output is lost says that its claim was recorded" with scenarios {
-  with_example(() => {
-    process = start_command(record)
-    process.close_output()
-    expect process.wait_for_exit(1m) == 3
-    expect process.stderr().starts_with("topup: claim 2 is in the claims file, but output was lost")
-    expect saved_claims().size == 2
-  })
-}
-
-test "a run whose output is lost doesn't speak of a claim that it didn't record" with scenarios {
-  with_example(() => {
-    command = each(preview, record)
-    if command == record { _ = run_command(record) }
-    past = saved_claims()
-    process = start_command(command)
-    process.close_output()
-    expect process.wait_for_exit(1m) == 3
-    expect process.stderr().starts_with("topup: output was lost")
-    expect saved_claims() == past
-  })
-}
-
-test "two runs at once act as if one ran after the other" with scenarios {
-  with_example(() => check_concurrent(each(preview, record), each(preview, record)))
-}
-
-test "whatever fails, the claim is recorded whole or not at all" with scenarios {
-  with_example(() => check_all_or_nothing(record, reads: [preview]))
-}
-
-fn expect_wrong_options(options: Str, message: Str) {
-  expect run_command("{preview} {options}") == refusal(2, "{message} (see --help)")
-  expect read_file("claims") == example_claims.utf8_lossy()
 }
 
 test "options that don't go together are refused" with scenarios {
@@ -174,33 +134,5 @@ test "--history takes no --record, and --reject and --gift need each other" with
     expect_wrong_options("--history --record", "--history has nothing to record")
     options = each("--reject 1", "--gift G3 --record", "--withdraw 1 --gift G3 --record")
     expect_wrong_options(options, "--reject and --gift need each other")
-  })
-}
-
-test "a run whose output is lost says whether its change was saved" with scenarios {
-  with_example(() => {
-    (command, message) = each(
-      (preview, "topup: output was lost"),
-      (record, "topup: the change is in the claims file, but output was lost"),
-    )
-    process = start_command("{command} --withdraw 1")
-    process.close_output()
-    expect process.wait_for_exit(1m) == 3 and process.stderr().starts_with(message)
-    expect (saved_claims()[0].withdrawn is not none) == (command == record)
-  })
-}
-
-test "a change and another run at once act as if one ran after the other" with scenarios {
-  with_example(() => {
-    change = each("{record} --withdraw 1", "{record} --reject 1 --gift G3")
-    other = each(change, "{record} --reject 1 --gift G4", record, "{preview} --history")
-    check_concurrent(change, other)
-  })
-}
-
-test "whatever fails, a change is saved whole or not at all" with scenarios {
-  with_example(() => {
-    change = each("--withdraw 1", "--reject 1 --gift G3 --gift G4")
-    check_all_or_nothing("{record} {change}", reads: ["{preview} --history"])
   })
 }
