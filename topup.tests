@@ -173,6 +173,47 @@ fn two_claims() -> List<Claim> {
   ]
 }
 
+test "of several faults, the one that's checked first is named" {
+  (today, most) = (day("2022-01-01"), Money.units(Int.max_value()))
+  var records = Records { ..two_gifts(), refunds: [entry("b", 41)] }
+  var past: List<Claim> = [
+    Claim { number: 1, date: day("2020-01-01"), repayments: [entry("b", 1), entry("a", 1)] },
+    Claim {
+      number: 7,
+      date: day("2023-01-01"),
+      additions: [entry("b", most), entry("b", 1), entry("gone", 1)],
+      repayments: [entry("lost", 1)],
+      rejected: [Rejection { gift: "a", on: today }],
+    },
+    Claim { number: 8, date: today },
+  ]
+
+  // The records come first.
+  expect prepare(records, past, today) fails Problem.over_refunded("b")
+  records.refunds.clear()
+
+  // Then all of one claim comes before any of the next.
+  expect prepare(records, past, today) fails Problem.misnumbered(2, 7)
+  past[1].number = 2
+  expect prepare(records, past, today) fails Problem.later_claim(2)
+  past[1].date = today
+  expect prepare(records, past, today) fails Problem.no_line(2, "a")
+  past[1].rejected = none
+  expect prepare(records, past, today) fails Problem.too_large("b")
+  past[1].additions[0].amount = 0
+  expect prepare(records, past, today) fails Problem.unknown_gift("gone")
+  past[1].additions.clear()
+  expect prepare(records, past, today) fails Problem.unknown_gift("lost")
+  past[1].repayments.clear()
+  expect prepare(records, past, today) fails Problem.misnumbered(3, 8)
+  past[2].number = 3
+
+  // Then too much repaid, for the oldest gift, and last the first line that's older than its gift.
+  expect prepare(records, past, today) fails Problem.over_repaid("a")
+  past[2].additions = [entry("a", 1), entry("b", 1)]
+  expect prepare(records, past, today) fails Problem.later_gift(1, "b")
+}
+
 test "the history has each claim's totals as recorded, and its net without dropped lines" {
   var past = two_claims()
   past[1].rejected = [Rejection { gift: "a", on: day("2022-02-01") }]
@@ -188,6 +229,16 @@ test "there's no history of files that would be refused for a claim" {
   expect history(two_gifts(), copy two_claims()[1..], today) fails Problem.misnumbered(1, 2)
   refunded = Records { ..two_gifts(), refunds: [entry("b", 41)] }
   expect history(refunded, [], today) fails Problem.over_refunded("b")
+}
+
+// The gifts are yet to be given on the day that's asked for, but not on the day of the last claim.
+test "there's no history if the next claim that could be made is too large" {
+  most = Money.units(Int.max_value())
+  records = records_of(["a", "b", "c", "d", "e"].map(id => gift(id, "2020-06-01", most)))
+  today = day("2020-01-01")
+  expect history(records, [], today).held == 0
+  past = [Claim { number: 1, date: day("2022-01-01") }]
+  expect history(records, past, today) fails Problem.too_large("e")
 }
 
 test "a history whose totals don't fit is refused" {
