@@ -6,12 +6,13 @@ import time { Date }
 import ./src/bounds { holdings_fit, top_ups_fit }
 import ./src/claims {
   are_consistent, are_numbered, are_real, corrects, held, is_sound_history, next_claim,
-  none_is_later, total_of_lines, warns_of_final_repayments,
+  none_is_later, total_of_lines,
 }
 import ./src/declarations { is_anonymous, is_covered, no_form_is_anonymous }
 import ./src/donors { donor_of }
 import ./src/entries { Totals, total_for, total_of }
 import ./src/gifts { ids_of, is_oldest_first, is_right, retest }
+import ./src/line_notes { warns_of_final_repayments }
 import ./src/money { safe_total }
 import ./src/outcomes { any_order_will_do, find_changeable, is_rejection, is_withdrawal, tally }
 import ./src/problems
