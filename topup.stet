@@ -4,10 +4,8 @@ pub module
 import json { Json }
 import time { Date }
 import ./src/bounds { holdings_fit, top_ups_fit }
-import ./src/claims {
-  are_consistent, are_numbered, are_real, corrects, held, is_sound_history, next_claim,
-  none_is_later, total_of_lines,
-}
+import ./src/claims { held, total_of_lines }
+import ./src/corrections { are_real, corrects, next_claim }
 import ./src/declarations { is_anonymous, is_covered, no_form_is_anonymous }
 import ./src/donors { donor_of }
 import ./src/entries { Totals, total_for, total_of }
@@ -15,6 +13,9 @@ import ./src/gifts { ids_of, is_oldest_first, is_right, retest }
 import ./src/line_notes { warns_of_final_repayments }
 import ./src/money { safe_total }
 import ./src/outcomes { any_order_will_do, find_changeable, is_rejection, is_withdrawal, tally }
+import ./src/past_claims {
+  are_consistent, are_numbered, check_past_claims, is_sound_history, none_is_later,
+}
 import ./src/problems
 import ./src/risks { follows_declaring, gifts_at_risk, losses }
 import ./src/scheme { is_in_time }
@@ -235,7 +236,8 @@ pub fn prepare(
   }
 
   findings = retest(records, today)
-  next = next_claim(findings, past, today)
+  balances = check_past_claims(past, findings, today)
+  next = next_claim(findings, balances, past, today)
   proof no_form_is_anonymous(records.declarations)
   prove every finding in findings {
     if finding.verdict is :qualifies and not finding.is_too_old(today) {

@@ -1,9 +1,10 @@
 // What became of each past claim, and what the charity holds from them all.
 import time { Date }
-import ./claims { Claim, are_consistent, dropped_gifts, total_of_lines }
+import ./claims { Claim, dropped_gifts, total_of_lines }
 import ./entries { Entry, total, total_of }
 import ./gifts { Gift }
 import ./money { Amount, Money, safe_total }
+import ./past_claims { are_consistent }
 import ./problems { Problem }
 
 // `added` and `repaid` are the claim's totals as recorded, and `net` leaves out its dropped lines.

@@ -1,5 +1,9 @@
+// Makes claims from checked past claims, so it also tests past_claims.stet and line_notes.stet.
+import ./claims { Rejection }
 import ./gifts { Records, retest }
-import ./money { Money }
+import ./money { Amount, Money }
+import ./past_claims { check_past_claims }
+import ./problems { Problem }
 import ./samples { cancellation, day, declaration, entry, gift, records_of, ruling }
 import ./scheme { TaxRate }
 
@@ -12,7 +16,8 @@ fn charity() -> Charity {
 
 // Makes the next claim, and describes its lines.
 fn Charity.file(edit self, date: Str) -> Text {
-  next = next_claim(retest(@records, day(date)), @past, day(date))
+  findings = retest(@records, day(date))
+  next = next_claim(findings, check_past_claims(@past, findings, day(date)), @past, day(date))
   additions = next.additions.map(line => "{line.gift} +{line.amount} {line.note else ""}")
   repayments = next.repayments.map(line => "{line.gift} -{line.amount} {line.note else ""}")
   @past.push(next)
