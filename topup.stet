@@ -6,10 +6,13 @@ import time { Date }
 import ./src/bounds { holdings_fit, top_ups_fit }
 import ./src/claims { held, total_of_lines }
 import ./src/corrections { are_real, corrects, next_claim }
+import ./src/deadlines {
+  expiring_gifts, is_nearly_too_old, is_warning, needing_declarations, needs_warning,
+}
 import ./src/declarations { is_anonymous, is_covered, no_form_is_anonymous }
 import ./src/donors { donor_of }
-import ./src/entries { Totals, total_for, total_of }
-import ./src/gifts { ids_of, is_oldest_first, is_right, retest }
+import ./src/entries { total_for, total_of }
+import ./src/gifts { is_oldest_first, is_right, retest }
 import ./src/line_notes { warns_of_final_repayments }
 import ./src/money { safe_total }
 import ./src/outcomes { any_order_will_do, find_changeable, is_rejection, is_withdrawal, tally }
@@ -45,14 +48,11 @@ pub type Claim = claims.Claim
 pub type Rejection = claims.Rejection
 pub type History = outcomes.History
 pub type Outcome = outcomes.Outcome
+pub type Expiring = deadlines.Expiring
 pub type AtRisk = risks.AtRisk
 pub type Problem = problems.Problem
 
 pub const default_warning_days = 90
-
-// A gift whose top-up is lost after `deadline`. If it qualifies, it's in the next claim, which has
-// to be sent by then. Otherwise it needs a declaration first.
-pub data Expiring { gift: Gift, deadline: Date, at_stake: Amount, verdict: Verdict }
 
 pub data Review {
   next_claim: Claim,
@@ -78,36 +78,6 @@ spec fn may_be_claimed(gift: Gift, records: Records, today: Date) -> Bool {
       today,
     )
     and total_for(records.refunds, gift.id) < gift.amount.units
-}
-
-spec fn is_warning(
-  warning: Expiring,
-  finding: Finding,
-  past: [Claim],
-  today: Date,
-  days: Int,
-) -> Bool {
-  needs_warning(finding, past, today, days)
-    and warning.gift == finding.gift
-    and finding.deadline == warning.deadline
-    and warning.verdict == finding.verdict
-    and warning.at_stake.units == still_to_claim(finding, past)
-}
-
-spec fn needs_warning(finding: Finding, past: [Claim], today: Date, days: Int) -> Bool {
-  is_nearly_too_old(finding, today, days) and still_to_claim(finding, past) > 0
-}
-
-spec fn is_nearly_too_old(finding: Finding, today: Date, days: Int) -> Bool {
-  finding.deadline is some(last) and today <= last and time.days_between(today, last) <= days
-}
-
-spec fn still_to_claim(finding: Finding, past: [Claim]) -> Int {
-  match finding.verdict {
-    :qualifies => finding.top_up.units - held(past, finding.gift.id)
-    :undeclared | :canceled => finding.top_up.units
-    else => 0
-  }
 }
 
 // Retests every gift, and returns the claim to make today. Once that's sent, add it to `past`.
@@ -249,10 +219,7 @@ pub fn prepare(
   prove every line in next.repayments { held(past, line.gift) > 0 }
   proof holdings_fit(past, findings.map(finding => finding.gift))
   proof top_ups_fit(findings, records, today)
-  additions = Totals(next.additions, ids_of(findings))
-  expiring = findings.filter_map(
-    finding => warning_for(finding, additions.of(finding.gift.id), today, warning_days)
-  )
+  expiring = expiring_gifts(findings, next, today, warning_days)
   Review {
     added: total_of(next.additions),
     repaid: total_of(next.repayments),
@@ -261,27 +228,6 @@ pub fn prepare(
     next_claim: next,
     findings,
   }
-}
-
-// `addition` is the gift's amount in the next claim.
-fn warning_for(finding: Finding, addition: Amount, today: Date, days: Int) -> Expiring? {
-  deadline = try finding.deadline
-  if deadline < today or time.days_between(today, deadline) > days { return none }
-  at_stake: Amount = match finding.verdict {
-    :qualifies => addition
-    :undeclared | :canceled => finding.top_up
-    :not_yet_given | :nothing_given | :refunded | :disallowed => 0
-    :over_gift_limit | :over_yearly_limit => 0
-  }
-
-  if at_stake == 0 { return none }
-  Expiring { gift: finding.gift, deadline, at_stake, verdict: finding.verdict }
-}
-
-fn needing_declarations(expiring: [Expiring]) -> List<Gift> {
-  expiring
-    .filter(warning => warning.verdict is :undeclared | :canceled)
-    .map(warning => warning.gift)
 }
 
 // Whether the files would do for a claim, but for past claims that are dated after it.
