@@ -17,7 +17,7 @@ import ./src/line_notes { warns_of_final_repayments }
 import ./src/money { safe_total }
 import ./src/outcomes { any_order_will_do, find_changeable, is_rejection, is_withdrawal, tally }
 import ./src/past_claims {
-  are_consistent, are_numbered, check_past_claims, is_sound_history, none_is_later,
+  are_consistent, check_past_claims, first_day_for_claim, is_sound_history,
 }
 import ./src/problems
 import ./src/risks { follows_declaring, gifts_at_risk, losses }
@@ -248,14 +248,9 @@ pub fn history(records: Records, take past: List<Claim>, today: Date) -> History
   claim if succeeds { agree(records, old past) }
   claim if agree(records, old past) and are_small(records, old past) { succeeds }
 
-  var first_free_day = today
-  for at, made in past {
-    invariant none_is_later(past[..at], first_free_day)
-
-    if made.withdrawn is none and made.date > first_free_day { first_free_day = made.date }
-  }
-
-  _ = prepare(records, past, first_free_day)
+  // Only preparing a claim finds every fault, since one of them is a next claim that's too large to
+  // work with. The claim itself isn't needed. It's dated so that no past claim is later than it.
+  _ = prepare(records, past, first_day_for_claim(past, today))
   tally(past)
 }
 
@@ -305,22 +300,7 @@ pub fn reject(
 
   edit made = past[find_changeable(past, number)]
   added = Set.of(gift_ids).keys().map(id => Rejection { gift: id, on: today })
-  spec fresh = added
-  prove every i in 0..fresh.size {
-    every j in 0..i { fresh[j].gift != fresh[i].gift }
-  }
-
   made.rejected = copy made.rejections() + added
-  prove every after: List<Claim> {
-    if is_rejection(after, old past, number, gift_ids, today) and agree(records, after) {
-      agree(records, past) and total_of_lines(past) == total_of_lines(after)
-    }
-  } by {
-    prove are_numbered(past)
-    prove is_rejection(past, old past, number, gift_ids, today)
-    prove past[number - 1].rejections() == (old past)[number - 1].rejections() + fresh
-    any_order_will_do(past, after, old past, number, gift_ids, today, records.gifts)
-  }
-
+  proof any_order_will_do(past, old past, number, gift_ids, today, records.gifts)
   history(records, past, today)
 }

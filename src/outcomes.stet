@@ -4,7 +4,7 @@ import ./claims { Claim, dropped_gifts, total_of_lines }
 import ./entries { Entry, total, total_of }
 import ./gifts { Gift }
 import ./money { Amount, Money, safe_total }
-import ./past_claims { are_consistent }
+import ./past_claims { are_consistent, are_numbered }
 import ./problems { Problem }
 
 // `added` and `repaid` are the claim's totals as recorded, and `net` leaves out its dropped lines.
@@ -68,29 +68,43 @@ pub spec fn is_rejection(
     }
 }
 
-// The order of the new rejections makes no difference to whether the claims are sound.
+// Whether no two of the rejections that `now` has beyond those of `then` are for the same gift.
+spec fn adds_each_once(now: Claim, then: Claim) -> Bool {
+  every at in then.rejections().size..now.rejections().size {
+    every earlier in then.rejections().size..at {
+      now.rejections()[earlier].gift != now.rejections()[at].gift
+    }
+  }
+}
+
+// The order of the new rejections makes no difference to whether the claims are sound. A claim is
+// found by its number, so `ours` only has the right one changed if the claims are numbered.
 pub proof fn any_order_will_do(
   ours: [Claim],
-  other: [Claim],
   before: [Claim],
   number: Int,
   ids: [Text],
   on: Date,
   gifts: [Gift],
 ) {
-  require is_rejection(ours, before, number, ids, on), is_rejection(other, before, number, ids, on)
-  require are_consistent(other, gifts)
-  require every at in before[number - 1].rejections().size..ours[number - 1].rejections().size {
-    every earlier in before[number - 1].rejections().size..at {
-      ours[number - 1].rejections()[earlier].gift != ours[number - 1].rejections()[at].gift
-    }
+  require if are_numbered(ours) {
+    is_rejection(ours, before, number, ids, on)
+      and adds_each_once(ours[number - 1], before[number - 1])
   }
 
-  claim are_consistent(ours, gifts) and total_of_lines(ours) == total_of_lines(other)
+  claim every other: List<Claim> {
+    if are_numbered(ours)
+        and is_rejection(other, before, number, ids, on)
+        and are_consistent(other, gifts) {
+      are_consistent(ours, gifts) and total_of_lines(ours) == total_of_lines(other)
+    }
+  } by {
+    prove every id: Text {
+      ours[number - 1].rejects(id) == (before[number - 1].rejects(id) or ids.has(id))
+    }
 
-  (now, then) = (ours[number - 1], before[number - 1])
-  prove every id: Text { now.rejects(id) == (then.rejects(id) or ids.has(id)) }
-  prove every id: Text { claims.held(ours, id) == claims.held(other, id) }
+    prove every id: Text { claims.held(ours, id) == claims.held(other, id) }
+  }
 }
 
 // Returns the position of a claim that's to be changed. A withdrawn one never changes again.

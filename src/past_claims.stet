@@ -56,6 +56,18 @@ pub fn check_past_claims(past: [Claim], findings: [Finding], today: Date) -> Lis
   balances
 }
 
+// The first day, from `today` on, that a new claim could be dated.
+pub fn first_day_for_claim(past: [Claim], today: Date) -> Date {
+  claim none_is_later(past, result)
+
+  var day = today
+  for made in past {
+    if made.withdrawn is none and made.date > day { day = made.date }
+  }
+
+  day
+}
+
 // The lines that count, added up for each gift.
 type Sums { claimed: Totals, repaid: Totals }
 
