@@ -16,9 +16,7 @@ import ./src/gifts { is_oldest_first, is_right, retest }
 import ./src/line_notes { warns_of_final_repayments }
 import ./src/money { safe_total }
 import ./src/outcomes { any_order_will_do, find_changeable, is_rejection, is_withdrawal, tally }
-import ./src/past_claims {
-  are_consistent, check_past_claims, first_day_for_claim, is_sound_history,
-}
+import ./src/past_claims { check_past_claims, claims_fit_gifts, first_day_for_claim, none_is_later }
 import ./src/problems
 import ./src/risks { follows_declaring, gifts_at_risk, losses }
 import ./src/scheme { is_in_time }
@@ -65,6 +63,18 @@ pub data Review {
 
 pub Review is Json
 
+// Whether the records agree with themselves, and the past claims with them. That's enough for a
+// history. A new claim also needs no past one to be later than it.
+spec fn is_sound_input(records: Records, past: [Claim]) -> Bool {
+  records.are_sound() and claims_fit_gifts(past, records.gifts)
+}
+
+// Whether the gifts, the benefits and the past claims' lines each total at most nine trillion.
+spec fn are_small(records: Records, past: [Claim]) -> Bool {
+  records.have_safe_totals() and total_of_lines(past) <= safe_total
+}
+
+// What every gift that's claimed has to meet, whatever verdict it was given.
 spec fn may_be_claimed(gift: Gift, records: Records, today: Date) -> Bool {
   gift.date <= today
     and not is_anonymous(gift.donor)
@@ -92,11 +102,9 @@ pub fn prepare(
   claim terminates
 
   // Faulty input is always refused. Sound input never is, unless it comes to trillions.
-  spec is_sound = records.are_sound() and is_sound_history(past, records.gifts, today)
-  claim if succeeds { is_sound }
-  claim if is_sound and records.have_safe_totals() and total_of_lines(past) <= safe_total {
-    succeeds
-  }
+  spec has_no_fault = is_sound_input(records, past) and none_is_later(past, today)
+  claim if succeeds { has_no_fault }
+  claim if has_no_fault and are_small(records, past) { succeeds }
 
   // Every gift is judged by the records, and the claim has the right amounts for it and nothing
   // else.
@@ -112,12 +120,14 @@ pub fn prepare(
       and next.date == today
   }
 
+  // The totals are the sums of the claim's lines.
   claim if succeeds {
     result.added.units == result.next_claim.additions.sum(line => line.amount.units)
       and result.repaid.units == result.next_claim.repayments.sum(line => line.amount.units)
   }
 
-  // The harm that must never happen, said of the records and not of the findings.
+  // The harm, said of the records and not of the findings: no gift is claimed that's undeclared,
+  // too old, disallowed or refunded in full.
   claim if succeeds {
     every line in result.next_claim.additions {
       any gift in records.gifts {
@@ -126,6 +136,7 @@ pub fn prepare(
     }
   }
 
+  // Nothing is repaid twice: a gift's repayment is never more than is held for it.
   claim if succeeds {
     every gift in records.gifts {
       total_for(result.next_claim.repayments, gift.id) <= held(past, gift.id)
@@ -147,6 +158,7 @@ pub fn prepare(
       and result.next_claim.follows(records.gifts)
   }
 
+  // A repayment says that it's too old to claim again just when its gift's deadline has passed.
   claim if succeeds {
     warns_of_final_repayments(result.next_claim, result.findings)
   }
@@ -165,7 +177,7 @@ pub fn prepare(
     result.next_claim.is_empty() == (result.added == 0 and result.repaid == 0)
   }
 
-  // Just the gifts that need a warning get one.
+  // Every gift whose top-up is about to be lost is listed.
   claim if succeeds {
     every finding in result.findings {
       if needs_warning(finding, past, today, warning_days) {
@@ -174,6 +186,7 @@ pub fn prepare(
     }
   }
 
+  // No other gift is listed as about to become too old.
   claim if succeeds {
     every warning in result.expiring {
       any finding in result.findings { is_warning(warning, finding, past, today, warning_days) }
@@ -230,23 +243,14 @@ pub fn prepare(
   }
 }
 
-// Whether the files would do for a claim, but for past claims that are dated after it.
-spec fn agree(records: Records, past: [Claim]) -> Bool {
-  records.are_sound() and are_consistent(past, records.gifts)
-}
-
-spec fn are_small(records: Records, past: [Claim]) -> Bool {
-  records.have_safe_totals() and total_of_lines(past) <= safe_total
-}
-
 // Says what became of each past claim. Fails with a Problem if `prepare` would, except that a claim
 // may be dated after `today`.
 pub fn history(records: Records, take past: List<Claim>, today: Date) -> History fails Problem {
   claim never panics
   claim terminates
   claim if succeeds { result.claims() == old past and result.adds_up() }
-  claim if succeeds { agree(records, old past) }
-  claim if agree(records, old past) and are_small(records, old past) { succeeds }
+  claim if succeeds { is_sound_input(records, old past) }
+  claim if is_sound_input(records, old past) and are_small(records, old past) { succeeds }
 
   // Only preparing a claim finds every fault, since one of them is a next claim that's too large to
   // work with. The claim itself isn't needed. It's dated so that no past claim is later than it.
@@ -261,10 +265,13 @@ pub fn withdraw(records: Records, take past: List<Claim>, number: Int, today: Da
   claim never panics
   claim terminates
   claim if succeeds { is_withdrawal(result.claims(), old past, number, today) }
-  claim if succeeds { result.adds_up() and agree(records, result.claims()) }
+  claim if succeeds {
+    result.adds_up() and is_sound_input(records, result.claims())
+  }
+
   claim every after: List<Claim> {
     if is_withdrawal(after, old past, number, today)
-        and agree(records, after)
+        and is_sound_input(records, after)
         and are_small(records, after) {
       succeeds
     }
@@ -289,10 +296,13 @@ pub fn reject(
     is_rejection(result.claims(), old past, number, gift_ids, today)
   }
 
-  claim if succeeds { result.adds_up() and agree(records, result.claims()) }
+  claim if succeeds {
+    result.adds_up() and is_sound_input(records, result.claims())
+  }
+
   claim every after: List<Claim> {
     if is_rejection(after, old past, number, gift_ids, today)
-        and agree(records, after)
+        and is_sound_input(records, after)
         and are_small(records, after) {
       succeeds
     }

@@ -27,7 +27,8 @@ pub data Records {
 
 pub Records is Json
 
-pub spec fn name_only(entries: [Entry], gifts: [Gift]) -> Bool {
+// Whether each entry has the id of one of these gifts.
+pub spec fn have_known_gift_ids(entries: [Entry], gifts: [Gift]) -> Bool {
   every entry in entries {
     any gift in gifts { gift.id == entry.gift }
   }
@@ -58,8 +59,8 @@ pub spec fn Records.disallows(self, gift: Text) -> Bool {
 // Whether the records agree with themselves.
 pub spec fn Records.are_sound(self) -> Bool {
   are_distinct(@gifts)
-    and name_only(@refunds, @gifts)
-    and name_only(@benefits, @gifts)
+    and have_known_gift_ids(@refunds, @gifts)
+    and have_known_gift_ids(@benefits, @gifts)
     and disallows_only_gifts(self)
     and cancels_only_signers(self)
     and every gift in @gifts {

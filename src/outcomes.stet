@@ -4,7 +4,7 @@ import ./claims { Claim, dropped_gifts, total_of_lines }
 import ./entries { Entry, total, total_of }
 import ./gifts { Gift }
 import ./money { Amount, Money, safe_total }
-import ./past_claims { are_consistent, are_numbered }
+import ./past_claims { claims_fit_gifts, are_numbered }
 import ./problems { Problem }
 
 // `added` and `repaid` are the claim's totals as recorded, and `net` leaves out its dropped lines.
@@ -95,8 +95,8 @@ pub proof fn any_order_will_do(
   claim every other: List<Claim> {
     if are_numbered(ours)
         and is_rejection(other, before, number, ids, on)
-        and are_consistent(other, gifts) {
-      are_consistent(ours, gifts) and total_of_lines(ours) == total_of_lines(other)
+        and claims_fit_gifts(other, gifts) {
+      claims_fit_gifts(ours, gifts) and total_of_lines(ours) == total_of_lines(other)
     }
   } by {
     prove every id: Text {

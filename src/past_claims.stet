@@ -2,7 +2,7 @@
 import time { Date }
 import ./claims { Claim, dropped_gifts, held, total_of_lines }
 import ./entries { Totals, are_known }
-import ./gifts { Finding, Gift, has_distinct_ids, ids_of, name_only }
+import ./gifts { Finding, Gift, has_distinct_ids, ids_of, have_known_gift_ids }
 import ./money { Amount, safe_total }
 import ./problems { Problem }
 
@@ -19,21 +19,18 @@ pub spec fn are_numbered(past: [Claim]) -> Bool {
   every at, made in past { made.number == at + 1 }
 }
 
+// Whether a new claim may be dated today.
 pub spec fn none_is_later(past: [Claim], today: Date) -> Bool {
   every made in past { made.withdrawn is not none or made.date <= today }
 }
 
-// Whether these could be all the claims that were made for these gifts, up to today.
-pub spec fn is_sound_history(past: [Claim], gifts: [Gift], today: Date) -> Bool {
-  are_consistent(past, gifts) and none_is_later(past, today)
-}
-
-// Whether these claims agree with themselves and with the gifts, whatever today's date.
-pub spec fn are_consistent(past: [Claim], gifts: [Gift]) -> Bool {
+// Whether these claims agree with themselves and with the gifts. That leaves out `none_is_later`,
+// which only a new claim needs.
+pub spec fn claims_fit_gifts(past: [Claim], gifts: [Gift]) -> Bool {
   are_numbered(past)
     and (every made in past {
-      name_only(made.additions, gifts)
-        and name_only(made.repayments, gifts)
+      have_known_gift_ids(made.additions, gifts)
+        and have_known_gift_ids(made.repayments, gifts)
         and made.has_sound_rejections()
         and made.follows(gifts)
     })
@@ -47,8 +44,9 @@ pub fn check_past_claims(past: [Claim], findings: [Finding], today: Date) -> Lis
   claim if succeeds { are_balances(result, findings, past) }
 
   spec gifts = findings.map(finding => finding.gift)
-  claim if succeeds { is_sound_history(past, gifts, today) }
-  claim if is_sound_history(past, gifts, today) and total_of_lines(past) <= safe_total { succeeds }
+  spec has_no_fault = claims_fit_gifts(past, gifts) and none_is_later(past, today)
+  claim if succeeds { has_no_fault }
+  claim if has_no_fault and total_of_lines(past) <= safe_total { succeeds }
 
   sums = check_each_claim(past, ids_of(findings), today)
   balances = check_repayments(sums, findings)
