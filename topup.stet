@@ -9,9 +9,9 @@ import ./src/corrections { are_real, corrects, next_claim }
 import ./src/deadlines {
   expiring_gifts, is_nearly_too_old, is_warning, needing_declarations, needs_warning,
 }
-import ./src/declarations { is_anonymous, is_covered, no_form_is_anonymous }
+import ./src/declarations { is_covered, no_form_is_anonymous }
 import ./src/donors { donor_of }
-import ./src/entries { total_for, total_of }
+import ./src/entries { total, total_for, total_of }
 import ./src/gifts { is_oldest_first, is_right, retest }
 import ./src/line_notes { warns_of_final_repayments }
 import ./src/money { safe_total }
@@ -77,7 +77,7 @@ spec fn are_small(records: Records, past: [Claim]) -> Bool {
 // What every gift that's claimed has to meet, whatever verdict it was given.
 spec fn may_be_claimed(gift: Gift, records: Records, today: Date) -> Bool {
   gift.date <= today
-    and not is_anonymous(gift.donor)
+    and donor_of(gift.donor) is not :anonymous
     and not records.disallows(gift.id)
     and is_in_time(records.scheme, gift.date, today)
     and is_covered(
@@ -122,8 +122,8 @@ pub fn prepare(
 
   // The totals are the sums of the claim's lines.
   claim if succeeds {
-    result.added.units == result.next_claim.additions.sum(line => line.amount.units)
-      and result.repaid.units == result.next_claim.repayments.sum(line => line.amount.units)
+    result.added.units == total(result.next_claim.additions)
+      and result.repaid.units == total(result.next_claim.repayments)
   }
 
   // The harm, said of the records and not of the findings: no gift is claimed that's undeclared,

@@ -3,14 +3,14 @@
 import time { Date }
 import ./claims { Claim, held, total_of_lines }
 import ./entries { Entry, total, total_for }
-import ./gifts { Finding, Gift, Records, are_distinct, is_right }
+import ./gifts { Finding, Gift, Records, have_distinct_ids, is_right }
 
 pub spec fn total_among(entries: [Entry], gifts: [Gift]) -> Int {
   gifts.sum(gift => total_for(entries, gift.id))
 }
 
 pub proof fn nothing_counts_twice(entries: [Entry], gifts: [Gift]) {
-  require are_distinct(gifts)
+  require have_distinct_ids(gifts)
   claim total_among(entries, gifts) <= total(entries)
 
   if gifts.last() is some(last) {
@@ -33,7 +33,7 @@ pub proof fn top_ups_fit(findings: [Finding], records: Records, today: Date) {
 }
 
 pub proof fn holdings_fit(past: [Claim], gifts: [Gift]) {
-  require are_distinct(gifts)
+  require have_distinct_ids(gifts)
   claim gifts.sum(gift => held(past, gift.id)) <= total_of_lines(past)
 
   if past.last() is some(last) {

@@ -3,7 +3,7 @@
 import time { Date }
 import ./claims { Claim, held }
 import ./entries { Entry, total, total_for }
-import ./gifts { Finding, has_distinct_ids }
+import ./gifts { Finding, have_distinct_ids }
 import ./line_notes { addition_note, last_rejections, repayment_note, warns_of_final_repayments }
 import ./past_claims { Balance, are_balances }
 
@@ -28,13 +28,13 @@ pub spec fn are_real(lines: [Entry], findings: [Finding]) -> Bool {
 
 // `balances` come from `check_past_claims`, so there's nothing left here to refuse.
 pub fn next_claim(findings: [Finding], balances: [Balance], past: [Claim], today: Date) -> Claim {
-  proved require has_distinct_ids(findings), are_balances(balances, findings, past)
+  spec gifts = findings.map(finding => finding.gift)
+  proved require have_distinct_ids(gifts), are_balances(balances, findings, past)
   claim result.number == past.size + 1 and result.date == today
   claim every finding in findings { corrects(result, finding, past) }
   claim are_real(result.additions, findings) and are_real(result.repayments, findings)
   claim warns_of_final_repayments(result, findings)
 
-  spec gifts = findings.map(finding => finding.gift)
   claim total(result.additions) <= findings.sum(finding => finding.top_up.units)
     and total(result.repayments) <= gifts.sum(gift => held(past, gift.id))
 

@@ -41,13 +41,8 @@ pub spec fn is_covered(
   }
 }
 
-pub spec fn is_anonymous(donor: Text) -> Bool {
-  opaque
-  is_blank_name(donor)
-}
-
 pub proof fn no_form_is_anonymous(declarations: [Declaration]) {
-  claim every form in declarations { not is_anonymous(form.donor) }
+  claim every form in declarations { donor_of(form.donor) is not :anonymous }
 }
 
 // Everyone's declarations and cancellations, by donor.

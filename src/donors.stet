@@ -2,9 +2,11 @@
 import unicode
 
 // Who a name stands for. Two names give the same Donor if they differ only in capitals, spacing,
-// invisible characters and how their accents are typed.
+// invisible characters and how their accents are typed. A blank name gives `:anonymous`.
 pub type Donor = anonymous | named(key: List<Char>)
 
+// This is opaque because most proofs only ask whether two donors are the same, or one is anonymous.
+// Following Unicode's tables would slow them down.
 pub spec fn donor_of(name: Str) -> Donor {
   opaque
 

@@ -19,15 +19,15 @@ pub spec fn are_known(entries: [Entry], known: Set<Text>) -> Bool {
 }
 
 pub fn total_of(lines: [Entry]) -> Amount {
-  claim if succeeds { result.units == lines.sum(line => line.amount.units) }
-  claim succeeds == (lines.sum(line => line.amount.units) <= Int.max_value())
+  claim if succeeds { result.units == total(lines) }
+  claim succeeds == (total(lines) <= Int.max_value())
 
-  var total: Amount = 0
+  var sum: Amount = 0
   for line in lines {
-    total = total.checked_add(line.amount) else fail Problem.too_large(line.gift)
+    sum = sum.checked_add(line.amount) else fail Problem.too_large(line.gift)
   }
 
-  total
+  sum
 }
 
 pub type Totals { by_gift: Map<Text, Amount> }

@@ -34,7 +34,7 @@ pub spec fn have_known_gift_ids(entries: [Entry], gifts: [Gift]) -> Bool {
   }
 }
 
-pub spec fn are_distinct(gifts: [Gift]) -> Bool {
+pub spec fn have_distinct_ids(gifts: [Gift]) -> Bool {
   every i in 0..gifts.size {
     every j in 0..i { gifts[j].id != gifts[i].id }
   }
@@ -58,7 +58,7 @@ pub spec fn Records.disallows(self, gift: Text) -> Bool {
 
 // Whether the records agree with themselves.
 pub spec fn Records.are_sound(self) -> Bool {
-  are_distinct(@gifts)
+  have_distinct_ids(@gifts)
     and have_known_gift_ids(@refunds, @gifts)
     and have_known_gift_ids(@benefits, @gifts)
     and disallows_only_gifts(self)
@@ -167,12 +167,6 @@ spec fn has_right_verdict(
   }
 }
 
-pub spec fn has_distinct_ids(findings: [Finding]) -> Bool {
-  every i in 0..findings.size {
-    every j in 0..i { findings[j].gift.id != findings[i].gift.id }
-  }
-}
-
 // The order decides which gifts get a donor's yearly limit.
 pub spec fn is_oldest_first(findings: [Finding]) -> Bool {
   every i in 0..findings.size {
@@ -194,7 +188,7 @@ pub fn retest(records: Records, today: Date) -> List<Finding> {
     every at, finding in result { is_right(finding, result[..at], records, today) }
   }
 
-  claim if succeeds { has_distinct_ids(result) }
+  claim if succeeds { have_distinct_ids(result.map(finding => finding.gift)) }
   claim if succeeds { is_oldest_first(result) }
   claim if succeeds { records.are_sound() }
   claim if records.are_sound() and records.have_safe_totals() { succeeds }
@@ -327,7 +321,7 @@ fn disallowed_ids(rulings: [Disallowance], known: Set<Text>) -> Set<Text> {
 }
 
 fn distinct_ids(gifts: [Gift]) -> Set<Text> {
-  claim succeeds == are_distinct(gifts)
+  claim succeeds == have_distinct_ids(gifts)
   claim if succeeds {
     every id: Text {
       result.has(id) == any gift in gifts { gift.id == id }

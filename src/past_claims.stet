@@ -2,7 +2,7 @@
 import time { Date }
 import ./claims { Claim, dropped_gifts, held, total_of_lines }
 import ./entries { Totals, are_known }
-import ./gifts { Finding, Gift, has_distinct_ids, ids_of, have_known_gift_ids }
+import ./gifts { Finding, Gift, have_distinct_ids, have_known_gift_ids, ids_of }
 import ./money { Amount, safe_total }
 import ./problems { Problem }
 
@@ -40,10 +40,10 @@ pub spec fn claims_fit_gifts(past: [Claim], gifts: [Gift]) -> Bool {
 // Refuses past claims that have any fault, and otherwise returns the balance of each finding's
 // gift. Only the first fault is named, so reordering these checks would change what users are told.
 pub fn check_past_claims(past: [Claim], findings: [Finding], today: Date) -> List<Balance> {
-  proved require has_distinct_ids(findings)
+  spec gifts = findings.map(finding => finding.gift)
+  proved require have_distinct_ids(gifts)
   claim if succeeds { are_balances(result, findings, past) }
 
-  spec gifts = findings.map(finding => finding.gift)
   spec has_no_fault = claims_fit_gifts(past, gifts) and none_is_later(past, today)
   claim if succeeds { has_no_fault }
   claim if has_no_fault and total_of_lines(past) <= safe_total { succeeds }
@@ -126,9 +126,10 @@ fn check_repayments(sums: Sums, findings: [Finding]) -> List<Balance> {
 // A line that's older than its gift was made for another gift with the same id. It would count as
 // this one's top-up, which would then never be claimed.
 fn check_gift_dates(past: [Claim], findings: [Finding]) {
-  proved require has_distinct_ids(findings)
+  spec gifts = findings.map(finding => finding.gift)
+  proved require have_distinct_ids(gifts)
   proved require every made in past { made.has_sound_rejections() }
-  claim succeeds == every made in past { made.follows(findings.map(finding => finding.gift)) }
+  claim succeeds == every made in past { made.follows(gifts) }
 
   dates = Map.of(findings, finding => (finding.gift.id, finding.gift.date))
   for made in past {
