@@ -128,8 +128,8 @@ fn output(answer: Answer, options: Options) -> Text {
     :review(review) if options.json => json.pretty(json.encode(review)) + "\n"
     :review(review) if options.explain => report.summary(review) + report.explanation(review)
     :review(review) => report.summary(review)
-    :history(shown) if options.history or options.record => report.claims(shown)
-    :history(shown) => report.claims(shown) + "Not saved: add --record.\n"
+    :history(shown) if options.history or options.record => report.history_table(shown)
+    :history(shown) => report.history_table(shown) + "Not saved: add --record.\n"
   }
 }
 

@@ -1,6 +1,6 @@
 // Plays generated histories against a slow model, which calls none of the library's code. The model
 // counts in pennies and compares dates as text.
-import /topup { Review, prepare, reject, withdraw }
+import /topup { History, Review, prepare, reject, withdraw }
 import ./claims { Claim, Rejection }
 import ./declarations { Declaration }
 import ./entries { Entry }
@@ -58,6 +58,9 @@ type Filing =
   | by_hand(added: HandLines, repaid: HandLines)
   | withdrawal(which: Choice)
   | rejection(which: Choice, lines: [Choice; 2])
+
+// What the library is asked to do to a past claim.
+type Change = withdraw | reject(ids: List<Text>)
 
 type HandLine { gift: Choice, amount: Choice }
 type HandLines = List<HandLine> where it.size <= 3
@@ -276,8 +279,8 @@ fn erased(made: Claim) -> Claim {
   }
 }
 
-fn bank_after(past: [Claim]) -> Map<Text, Int> {
-  var bank = Map<Text, Int>()
+// What's held for each gift once these claims are added to `bank`.
+fn bank_after(past: [Claim], take bank: Map<Text, Int> = Map()) -> Map<Text, Int> {
   for made in past.map(erased) {
     for line in made.additions { bank.get_or_insert(line.gift, 0) += line.amount.units }
     for line in made.repayments { bank.get_or_insert(line.gift, 0) -= line.amount.units }
@@ -322,7 +325,7 @@ fn dates_for(scheme: Scheme, warning_days: Size) -> List<Text> {
 }
 
 // The charity's books, with the model's own account of what it holds for each gift.
-type History {
+type Books {
   records: Records,
   warning_days: Size,
   dates: List<Text>,
@@ -331,18 +334,18 @@ type History {
   bank: Map<Text, Int> = Map(),
 }
 
-fn History.new(scheme: Scheme, warning_days: Size, start: When) -> History {
+fn Books.new(scheme: Scheme, warning_days: Size, start: When) -> Books {
   dates = dates_for(scheme, warning_days)
   declarations = [declaration(names[0][0], dates[0], dates[2])]
-  History { records: Records { scheme, gifts: [], declarations }, warning_days, dates, now: start }
+  Books { records: Records { scheme, gifts: [], declarations }, warning_days, dates, now: start }
 }
 
-fn History.today(self) -> Text { @dates[@now] }
+fn Books.today(self) -> Text { @dates[@now] }
 
-fn History.review(self) -> Review { prepare(@records, @past, day(@today()), @warning_days) }
+fn Books.review(self) -> Review { prepare(@records, @past, day(@today()), @warning_days) }
 
 // A step that makes the records contradict themselves has to be refused, and is then undone.
-fn History.take_step(edit self, step: Step) {
+fn Books.take_step(edit self, step: Step) {
   gifts = @records.gifts
   @records.apply(step, @dates)
   if early_line(@records, @past) is some(problem) {
@@ -363,7 +366,7 @@ fn History.take_step(edit self, step: Step) {
 }
 
 // Compares the next claim with the model's, and returns it with what would be held after it.
-fn History.preview(self) -> (Claim, Map<Text, Int>) {
+fn Books.preview(self) -> (Claim, Map<Text, Int>) {
   review = @review()
   var bank = @bank
   expect expected_on(@records, edit bank, @today(), @warning_days) == Expected {
@@ -386,27 +389,26 @@ fn History.preview(self) -> (Claim, Map<Text, Int>) {
   (review.next_claim, bank)
 }
 
-fn History.send(edit self) {
+fn Books.send(edit self) {
   (next, bank) = @preview()
   @past.push(next)
   @bank = bank
   expect @review().next_claim.is_empty()
 }
 
-fn History.overdrawn(self, bank: Map<Text, Int>) -> Text? {
+fn Books.overdrawn(self, bank: Map<Text, Int>) -> Text? {
   oldest_first(@records).first_where(given => (bank.get(given.id) else 0) < 0)?.id
 }
 
 // Files a claim that pays no heed to the rules, and may name a gift several times. If it repays
 // more than was claimed, or names a gift that's yet to be given, the history has to be refused, and
 // the claim is then taken out.
-fn History.file_by_hand(edit self, added: [HandLine], repaid: [HandLine]) {
+fn Books.file_by_hand(edit self, added: [HandLine], repaid: [HandLine]) {
   additions = added.filter_map(line => @records.hand_entry(line))
   repayments = repaid.filter_map(line => @records.hand_entry(line))
-  @past.push(Claim { number: @past.size + 1, date: day(@today()), additions, repayments })
-  var bank = @bank
-  for line in additions { bank.get_or_insert(line.gift, 0) += line.amount.units }
-  for line in repayments { bank.get_or_insert(line.gift, 0) -= line.amount.units }
+  made = Claim { number: @past.size + 1, date: day(@today()), additions, repayments }
+  bank = bank_after([made], @bank)
+  @past.push(made)
   if @overdrawn(bank) is some(id) {
     expect @review() fails Problem.over_repaid(id)
     _ = @past.pop()
@@ -418,48 +420,62 @@ fn History.file_by_hand(edit self, added: [HandLine], repaid: [HandLine]) {
   }
 }
 
-// Has the library withdraw a claim, or else reject the gifts in `ids`.
-fn History.changed(self, number: Int, ids: List<Text>?) -> topup.History {
-  if ids is some(named) {
-    reject(@records, @past, number, named, day(@today()))
-  } else {
-    withdraw(@records, @past, number, day(@today()))
-  }
+// One of the claims that have lines, counting back from the latest.
+fn Books.pick_claim(self, which: Choice) -> Claim? {
+  candidates = @past.filter(made => made.additions.size + made.repayments.size > 0)
+  if candidates.is_empty() { return none }
+  candidates[candidates.size - 1 - which % candidates.size]
 }
 
-// Withdraws a claim that has lines, or rejects the gifts of some of them, unless that's refused.
-fn History.drop_lines(edit self, which: Choice, chosen: [Choice; 2]?) {
-  candidates = @past.filter(made => made.additions.size + made.repayments.size > 0)
-  if candidates.is_empty() { return }
-  var made = candidates[candidates.size - 1 - which % candidates.size]
-  (number, lines) = (made.number, made.additions + made.repayments)
-  ids = chosen.map(choices => choices.map(choice => lines[choice % lines.size].gift))
-  if made.withdrawn is not none {
-    expect @changed(number, ids) fails Problem.already_withdrawn(number)
+fn Books.withdraw_claim(edit self, which: Choice) {
+  made = @pick_claim(which) else return
+  @make_change(:withdraw, Claim { ..made, withdrawn: day(@today()) })
+}
+
+// Rejects the gifts of two of a claim's lines, which may be the same.
+fn Books.reject_lines(edit self, which: Choice, chosen: [Choice; 2]) {
+  var made = @pick_claim(which) else return
+  lines = made.additions + made.repayments
+  ids = chosen.map(choice => lines[choice % lines.size].gift)
+  if made.withdrawn is none and ids.first_where(id => is_rejected(made, id)) is some(id) {
+    expect @ask_for(:reject(ids), made.number) fails Problem.already_rejected(made.number, id)
     return
   }
 
-  if ids is none { made.withdrawn = day(@today()) }
-  for id in ids else [] {
-    if is_rejected(@past[number - 1], id) {
-      expect @changed(number, ids) fails Problem.already_rejected(number, id)
-      return
-    }
-
+  for id in ids {
     if not is_rejected(made, id) {
       made.rejected = (made.rejected else []) + [Rejection { gift: id, on: day(@today()) }]
     }
   }
 
-  var past = @past
-  past[number - 1] = made
-  bank = bank_after(past)
-  if @overdrawn(bank) is some(id) {
-    expect @changed(number, ids) fails Problem.over_repaid(id)
+  @make_change(:reject(ids), made)
+}
+
+// The library's answer to a change.
+fn Books.ask_for(self, change: Change, number: Int) -> History {
+  match change {
+    :withdraw => withdraw(@records, @past, number, day(@today()))
+    :reject(ids) => reject(@records, @past, number, ids, day(@today()))
+  }
+}
+
+// Makes a change that should leave its claim as `expected`, unless it has to be refused.
+fn Books.make_change(edit self, change: Change, expected: Claim) {
+  number = expected.number
+  if @past[number - 1].withdrawn is not none {
+    expect @ask_for(change, number) fails Problem.already_withdrawn(number)
     return
   }
 
-  shown = @changed(number, ids)
+  var past = @past
+  past[number - 1] = expected
+  bank = bank_after(past)
+  if @overdrawn(bank) is some(id) {
+    expect @ask_for(change, number) fails Problem.over_repaid(id)
+    return
+  }
+
+  shown = @ask_for(change, number)
   expect shown.claims() == past and shown.held.units == bank.values().sum()
   for at, outcome in shown.outcomes {
     expect outcome.added.units == past[at].additions.sum(line => line.amount.units)
@@ -471,18 +487,18 @@ fn History.drop_lines(edit self, which: Choice, chosen: [Choice; 2]?) {
   @bank = bank
 }
 
-fn History.take_turn(edit self, step: Step, filing: Filing) {
+fn Books.take_turn(edit self, step: Step, filing: Filing) {
   @take_step(step)
   @file(filing)
 }
 
-fn History.file(edit self, filing: Filing) {
+fn Books.file(edit self, filing: Filing) {
   match filing {
     :sent => return @send()
     :not_sent => {}
     :by_hand(added, repaid) => @file_by_hand(added, repaid)
-    :withdrawal(which) => @drop_lines(which, none)
-    :rejection(which, lines) => @drop_lines(which, lines)
+    :withdrawal(which) => @withdraw_claim(which)
+    :rejection(which, lines) => @reject_lines(which, lines)
   }
 
   _ = @preview()
@@ -493,8 +509,8 @@ test "every claim in a history matches the model's" (
   opening: [Step; 12],
   steps: List<Step>,
 ) {
-  var history = History(sample_scheme(), 90, start)
-  for step in copy opening[..] + steps { history.take_turn(step, :sent) }
+  var books = Books(sample_scheme(), 90, start)
+  for step in copy opening[..] + steps { books.take_turn(step, :sent) }
 }
 
 test "claims that were made by hand, never sent or dropped are put right as the model says" (
@@ -502,33 +518,33 @@ test "claims that were made by hand, never sent or dropped are put right as the 
   opening: [(Step, Filing); 12],
   turns: List<(Step, Filing)>,
 ) {
-  var history = History(sample_scheme(), 90, start)
-  for (step, filing) in copy opening[..] + turns { history.take_turn(step, filing) }
-  history.send()
+  var books = Books(sample_scheme(), 90, start)
+  for (step, filing) in copy opening[..] + turns { books.take_turn(step, filing) }
+  books.send()
 }
 
 // In the histories above, one gift is seldom claimed, dropped and claimed again many times.
 test "two gifts that are claimed and dropped again and again match the model" (
   filings: [Filing; 30],
 ) {
-  var history = History(sample_scheme(), 90, 6)
+  var books = Books(sample_scheme(), 90, 6)
   for date in 2..4 {
-    history.take_step(:give(Name { donor: :ann, spelling: date }, date, amount: 1, benefit: none))
+    books.take_step(:give(Name { donor: :ann, spelling: date }, date, amount: 1, benefit: none))
   }
 
-  for filing in filings { history.file(filing) }
+  for filing in filings { books.file(filing) }
 }
 
 // Nor is a gift's date often moved to either side of a line for it, whether that counts or not.
 test "two gifts whose ids are reused again and again match the model" (
   turns: [(Choice, Choice, Filing); 20],
 ) {
-  var history = History(sample_scheme(), 90, 3)
+  var books = Books(sample_scheme(), 90, 3)
   for date in 2..4 {
-    history.take_step(:give(Name { donor: :ann, spelling: date }, date, amount: 1, benefit: none))
+    books.take_step(:give(Name { donor: :ann, spelling: date }, date, amount: 1, benefit: none))
   }
 
-  for (which, date, filing) in turns { history.take_turn(:reuse_id(which, date), filing) }
+  for (which, date, filing) in turns { books.take_turn(:reuse_id(which, date), filing) }
 }
 
 // The figures that generated schemes are made from.
@@ -571,7 +587,7 @@ fn Terms.period(self, from: Str) -> Period {
   }
 }
 
-fn SchemePlan.history(self, start: When) -> History {
+fn SchemePlan.books(self, start: When) -> Books {
   (month, last) = year_ends[@year_end]
   bare = Scheme {
     year_ends: YearEnd { month, day: last },
@@ -585,7 +601,7 @@ fn SchemePlan.history(self, start: When) -> History {
     [@first.period(dates[0])] + @changes.map(((from, terms)) => terms.period(dates[from]))
   periods.sort_by(period => period.from)
   periods.dedup_by(period => period.from)
-  History(Scheme { ..bare, periods }, warning_days, start)
+  Books(Scheme { ..bare, periods }, warning_days, start)
 }
 
 test "histories under any scheme match the model's" (
@@ -594,9 +610,9 @@ test "histories under any scheme match the model's" (
   opening: [Step; 12],
   turns: List<(Step, Filing)>,
 ) {
-  var history = plan.history(start)
-  for step in opening { history.take_turn(step, :sent) }
-  for (step, filing) in turns { history.take_turn(step, filing) }
+  var books = plan.books(start)
+  for step in opening { books.take_turn(step, :sent) }
+  for (step, filing) in turns { books.take_turn(step, filing) }
 }
 
 // This keeps the model honest, and keeps the first two tests on the sample scheme's boundaries.

@@ -1,5 +1,5 @@
-// The reasons for a refusal. Each is a fault in the input that could otherwise lead to a wrong
-// amount.
+// The reasons for a refusal. Most are faults in the records or the past claims, and the others
+// are a change that can't be made, such as one to a claim that isn't there.
 
 pub type Problem =
   | duplicate_gift(gift: Text)

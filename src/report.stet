@@ -73,7 +73,7 @@ fn section(title: Str, amount_heading: Str, rows: [List<Text>]) -> Text {
   "\n{title}\n" + unicode.format_table(table, [:left, :left, :left, :right, :right])
 }
 
-pub fn claims(history: History) -> Text {
+pub fn history_table(history: History) -> Text {
   held = "Held {history.held}.\n"
   if history.outcomes.is_empty() { return held }
   var table: List<List<Text>> = [["Claim", "Dated", "Added", "Repaid", "Net", "Note"]]

@@ -123,16 +123,17 @@ test "the history's note says withdrawn, or else has the rejected ids in text or
     Claim { ..made, number: 2, withdrawn: on },
     Claim { ..made, number: 3, rejected: [] },
   ]
-  expect claims(history(records_of(ids.map(id => gift(id, "2020-06-01", 4))), past, on)) == """
-    Claims
-    Claim  Dated       Added  Repaid   Net  Note
-    1      2021-01-01   3.00    0.00  0.00  rejected: G2\u{fffd}, g10, g9
-    2      2021-01-01   3.00    0.00  0.00  withdrawn on 2021-02-01
-    3      2021-01-01   3.00    0.00  3.00  stands
+  expect history_table(history(records_of(ids.map(id => gift(id, "2020-06-01", 4))), past, on))
+    == """
+      Claims
+      Claim  Dated       Added  Repaid   Net  Note
+      1      2021-01-01   3.00    0.00  0.00  rejected: G2\u{fffd}, g10, g9
+      2      2021-01-01   3.00    0.00  0.00  withdrawn on 2021-02-01
+      3      2021-01-01   3.00    0.00  3.00  stands
 
-    Held 3.00.
+      Held 3.00.
 
-    """
+      """
 }
 
 // Drawn gifts are reviewed on this day. Their dates are in three tax years, of which the first is
