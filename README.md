@@ -1,15 +1,33 @@
 # topup
 
-A library that corrects a charity's claims for tax top-ups, with a small command that drives it.
-Give it the gifts, declarations, cancellations, refunds, benefits, past claims and the scheme's
-figures. It retests every gift, and returns the next claim, with its additions and repayments, the
-gifts that are about to become too old, and those that a late declaration would put at risk. It also
-records what became of each claim. NOTES.md has the finer rules.
+This program prepares a charity's claims for tax top-ups. It's a command for the treasurer, and a
+library for programmers.
 
-## The command
+A *top-up* is the tax that a donor paid on the money that they gave, which the tax office pays to
+the charity. At 20% tax, a gift of 80 earns a top-up of 20. A *declaration* is the donor's signed
+statement that they pay that tax, and says which dates it covers. A *benefit* is something that the
+donor was given in thanks, such as a dinner ticket. A gift earns its top-up only if a declaration
+covers it and its benefits are within the limits, and it has to be claimed by a deadline. The scheme
+is shaped like the United Kingdom's Gift Aid, but you supply every rate and limit.
+
+Things change after a claim is sent. Declarations arrive late or are canceled, and gifts are
+refunded. So each time you run the program, it tests every gift again, and compares what the gift
+earns with what you've had for it. The next claim has an *addition* for each top-up that you're
+owed, and a *repayment* for each that you have to give back. The program also warns you of gifts
+that are about to become too old, and keeps track of what became of each claim.
+
+## Making a claim
+
+You keep two files. The *records* have the scheme's figures, the gifts, the declarations and all
+else that you know. The *claims file* has the claims that you've made. If you have never claimed,
+start with a claims file that holds `[]`.
+
+To try the example, run these commands in this folder. They build the program, copy the example's
+claims file, and show the claim that would be made on January 9, 2027:
 
     stet build
-    tmp/main example/records.json example/claims.json --on 2027-01-09
+    cp example/claims.json tmp/claims.json
+    tmp/main example/records.json tmp/claims.json --on 2027-01-09
 
 ```text
 Claim 2, dated 2027-01-09
@@ -33,74 +51,40 @@ G1    Ann    2022-08-14   80.00     20.00  send this claim by 2027-04-05
 G2    Bryn   2022-12-24  200.00     50.00  needs a declaration and a claim by 2027-04-05
 ```
 
-In every table, Amount is the gift less all its refunds. In the JSON, a gift's `amount` is the whole
-gift.
+Ann has signed a backdated declaration, so her two gifts are claimed. Three others no longer earn
+what claim 1 received for them, so the charity has 38.63 to pay in all. Bryn's top-up will be lost
+unless Bryn signs a declaration in time for a claim by April 5.
+
+In every table, Amount is the gift less all its refunds. Each gift's top-up is at the rate in force
+when it was given, and is rounded down to the penny.
 
 A repayment's note ends with `; too old to claim again` if its gift's deadline is before the claim's
 date. **Check the records for such a gift before you send the claim,** since mending a slip
 afterward brings nothing back.
 
-That command changes nothing. When you send the claim, add `--record`, which appends it to the
-claims file so that it isn't made again:
+These options change what's shown:
 
-    cp example/claims.json tmp/claims.json
+- `--explain` also lists every gift, and says why it does or doesn't qualify.
+- `--warn-days N` lists the gifts that are within N days of their deadline, in place of 90.
+- `--json` prints everything as JSON. There, a gift's `amount` is the whole gift, before refunds.
+
+## Recording a claim
+
+The command above saves nothing, and the program never sends anything to the tax office. When you
+send the claim, run the command again with `--record`. That prints the same claim, and adds it to
+the claims file so that it isn't made again:
+
     tmp/main example/records.json tmp/claims.json --on 2027-01-09 --record
 
 **Always use the latest claims file. With an old copy, gifts are claimed again,** and repayments are
 made again, since nothing else says how many claims you've made. Before you send a claim, check that
 its number follows that of the last one you sent.
 
-If you have never claimed, start with a claims file that holds `[]`. `--explain` also lists every
-gift with its verdict, `--json` prints everything as JSON, and `--warn-days N` changes the 90 days'
-warning. The exit code is 1 for faulty contents or a change that can't be made, 2 for a wrong
-option or a file that can't be read or saved, and 3 if output was lost.
-
-## What became of a claim
-
-A recorded claim counts as sent and paid in full until you say otherwise. Each of these options
-prints the history of your claims, and makes no new one:
-
-- `--withdraw N` drops every line of claim N, as when it was never sent. Its date no longer holds
-  back later claims.
-- `--reject N --gift ID` drops claim N's additions and repayments for a gift that the tax office
-  turned down. Repeat `--gift` for more.
-- `--history` changes nothing.
-
-Give just one of them, without `--json` or `--explain`. A change is saved only with `--record`:
-
-    tmp/main example/records.json tmp/claims.json --on 2027-02-01 --reject 2 --gift G6
-
-```text
-Claims
-Claim  Dated        Added  Repaid     Net  Note
-1      2026-04-30  165.00    0.00  165.00  stands
-2      2027-01-09   26.37   65.00  -45.00  rejected: G6
-
-Held 120.00.
-Not saved: add --record.
-```
-
-Added and Repaid are as recorded, and Net leaves out dropped lines. Those lines stay in the claims
-file, and their gifts have to stay in the records, but they count for nothing.
-
-**Withdrawing a claim that was really paid has its gifts claimed again,** and its repayments made
-again. No option undoes a change, so look at it without `--record` first.
-
-A rejected gift is claimed again if it qualifies and is in time, with the note `rejected in claim
-N`. If it's ruled out for good, also list it under `disallowed` in the records. It's then never
-claimed, and whatever you still hold for it is repaid. So if the tax office never paid for it,
-reject its line before you make the next claim.
-
-A change is refused if there's no such claim or it's withdrawn, if a gift has no line in it or is
-already rejected there, or if the files would then be refused for a claim, other than for the new
-claim's date. So an addition can't be dropped if that leaves more repaid for its gift than was
-received.
-
 ## Before you ask for a declaration
 
 A donor's oldest gifts get their yearly limit on benefits, so declaring one gift can disqualify a
 later one, even if it has been claimed. The report then has another table, and `--json` always has
-the same list, as `at_risk`:
+the same list, as `at_risk`. The example has no such gift, so this comes from other records:
 
 ```text
 About to become too old
@@ -122,10 +106,48 @@ one that isn't shown may lose its top-up. Nor is there a warning about any other
 one whose deadline has passed, though a declaration that reaches it can still force a repayment. To
 see what one declaration would do, add it to a copy of the records, and run without `--record`.
 
-## The input
+## What became of a claim
 
-example/ has one of each file. Dates are written as `2027-01-09`, and amounts have at most two
-decimal places. A field marked ? may be left out, and an unknown field is refused.
+A recorded claim counts as sent and paid in full until you say otherwise. Each of these options
+prints the history of your claims, and makes no new one:
+
+- `--withdraw N` drops every line of claim N, as when it was never sent. Its date no longer holds
+  back later claims.
+- `--reject N --gift ID` drops claim N's additions and repayments for a gift that the tax office
+  turned down. Repeat `--gift` for more.
+- `--history` changes nothing.
+
+Give just one of them, without `--json` or `--explain`. A change is saved only with `--record`. Say
+that the tax office turns down gift G6 in the claim that you recorded above:
+
+    tmp/main example/records.json tmp/claims.json --on 2027-02-01 --reject 2 --gift G6
+
+```text
+Claims
+Claim  Dated        Added  Repaid     Net  Note
+1      2026-04-30  165.00    0.00  165.00  stands
+2      2027-01-09   26.37   65.00  -45.00  rejected: G6
+
+Held 120.00.
+Not saved: add --record.
+```
+
+A line that was rejected, or is in a withdrawn claim, is *dropped*. It stays in the claims file, and
+its gift has to stay in the records, but it counts for nothing. Added and Repaid are as recorded,
+Net leaves out the dropped lines, and Held is the sum of the nets.
+
+**Withdrawing a claim that was really paid has its gifts claimed again,** and its repayments made
+again. No option undoes a change, so look at it without `--record` first.
+
+A rejected gift is claimed again if it qualifies and is in time, with the note `rejected in claim
+N`. If it's ruled out for good, also list it under `disallowed` in the records. It's then never
+claimed, and whatever you still hold for it is repaid. So if the tax office never paid for it,
+reject its line before you make the next claim.
+
+## Writing the files
+
+Both files are JSON, and example/ has one of each to copy from. Dates are written as `2027-01-09`,
+and amounts have at most two decimal places. A field marked ? may be left out.
 
 | In the records | Fields | Meaning |
 |-|-|-|
@@ -134,13 +156,18 @@ decimal places. A field marked ? may be left out, and an unknown field is refuse
 | a band | `above`, `base`?, `percent`? | A gift of more than `above` may bring benefits of `base` plus `percent` of the excess. Bands are in rising order, and the highest that a gift reaches applies. |
 | `gifts` | `id`, `donor`, `date`, `amount` | A gift whose `donor` is blank is never claimed. Near its deadline, the report says that it needs a name as well as a declaration. |
 | `declarations`? | `donor`, `signed`, `covers_from`, `covers_to`? | Both ends are included. To backdate one, put `covers_from` before `signed`. |
-| `cancellations`? | `donor`, `received`, `applies_from` | Ends the donor's earlier declarations, for gifts from that date on. |
+| `cancellations`? | `donor`, `received`, `applies_from` | It ends every declaration that the donor signed on or before the day that it was `received`, for gifts from `applies_from` on. That may be an earlier date. |
 | `refunds`?, `benefits`? | `gift`, `amount`, `note`? | A gift may have several of each. |
 | `disallowed`? | `gift`, `note`? | The tax office has ruled the gift out for good. It uses none of the yearly limit, and is in neither warning. |
 
-Each past claim has a `number`, a `date`, `additions`? and `repayments`?. Their lines have a `gift`
-and the `amount` of the top-up. A claim may also have `withdrawn`?, a date, and `rejected`?, a list
-whose entries have a `gift` and the date it was rejected `on`. Those dates are only for the record.
+**A cancellation also ends a declaration that's signed on the day it's received.** So a donor who
+replaces their form has to sign the new one on a later day. That one stands, and may be backdated
+over the canceled time.
+
+The claims file is a list of past claims, and `--record` adds to it for you. Each has a `number`, a
+`date`, `additions`? and `repayments`?. Their lines have a `gift` and the `amount` of the top-up. A
+claim may also have `withdrawn`?, a date, and `rejected`?, a list whose entries have a `gift` and
+the date it was rejected `on`. Those dates are only for the record.
 
 ## How names are matched
 
@@ -168,11 +195,46 @@ The report and the JSON show each gift's donor as it's written on that gift, tho
 space for each tab. The records file is never rewritten. Gift ids are matched exactly, so `G1` and
 `g1` are different gifts.
 
-## Mending a slip in the records
+## What's refused
 
-The slips below are refused like any other fault in the files. The exit code is 1 and nothing is
-saved, whether you ask for a claim, the history, a withdrawal or a rejection. A change is judged by
-the files as they'd be after it. Files that an earlier version accepted may have these slips.
+When the program refuses, it names the first fault that it finds, and saves nothing. The exit code
+is 1 for faulty contents or a change that can't be made, and 2 for a wrong option or a file that
+can't be read or saved. Code 3 means that output was lost, and its message says if anything was
+saved.
+
+A file can't be read as records or claims if a field is unknown, missing or repeated, or if a value
+is outside its limits. For example, an amount can't be negative, periods have to be in order, and a
+declaration or a cancellation can't have a blank donor.
+
+### Faults in the records and past claims
+
+Files that can be read are still refused for any of these faults, whether you ask for a claim, the
+history, a withdrawal or a rejection. Files that an earlier version accepted may have some of them.
+
+- A cancellation's name matches that of no declaration.
+- Two gifts share an id.
+- A refund, a benefit, an entry in `disallowed` or a line of a past claim, even a dropped one, names
+  an unknown gift.
+- A gift is older than the scheme's first period.
+- A gift's refunds come to more than the gift.
+- The past claims aren't numbered 1, 2, 3 and so on.
+- A past claim that isn't withdrawn is dated after the new one. This only stops a new claim.
+- A claim's `rejected` names a gift twice, or names one that has no line in that claim.
+- The past claims, without their dropped lines, repay more for a gift than they claimed.
+- A line that isn't dropped, even one for 0.00, is for a gift that's dated after its claim.
+
+So a gift that was ever claimed has to stay in the records. If it was entered by mistake, set its
+amount to 0.
+
+A change is judged by the files as they'd be after it. So withdrawing a claim that repaid too much
+mends them, and an addition can't be dropped if that leaves more repaid for its gift than was
+received. A change is also refused if there's no such claim or it's withdrawn, or if a gift has no
+line in it or is already rejected there.
+
+Beyond nine trillion, an amount or a total that's too large to work with is refused, and never
+wraps. For the history, that includes the total of a withdrawn claim.
+
+### Mending a slip
 
 **`a cancellation names "A Lee", who has no declaration`.** That cancellation would end nothing, so
 the donor's gifts might still be claimed. Find their declaration, and write the name in the same way
@@ -193,8 +255,10 @@ can't be older than its gift, though the same day is fine, and dropped lines don
 
 **These checks can't catch every wrong name or reused id.** A cancellation under the name of another
 declaration ends that one, and leaves the donor's own. A wrong name on a gift or a declaration isn't
-refused, and can leave a gift with no declaration, or with someone else's. And a reused id passes if
-the new gift is no later than the claims that name it, so never renumber a gift that was claimed.
+refused, and can leave a gift with no declaration, or with someone else's. A gift with none is
+repaid if it was claimed, and otherwise only shows near its deadline or with `--explain`. And a
+reused id passes if the new gift is no later than the claims that name it, so never renumber a gift
+that was claimed.
 
 ## The library
 
@@ -215,90 +279,83 @@ pub fn make_claim(records: Records, edit past: List<Claim>, today: Date) {
 }
 ```
 
+**Read the files with `json.decode_strict`,** as in `json.decode_strict<List<Claim>>(bytes)`. A
+plain `json.decode` skips a field that it doesn't know, so a misspelled `additions` would have its
+gifts claimed again.
+
 `history(records, past, today)`, `withdraw(records, past, number, today)` and
 `reject(records, past, number, gift_ids, today)` each return a `History`, with an `Outcome` for each
 claim and the total `held`. To keep a change, use its `claims()` as your past claims from then on.
 
 ## What's proved, and what's tested
 
-**Proved,** for every call of `prepare`:
-- It never panics or runs forever.
-- It refuses input that has any of the faults listed at the end of NOTES.md.
-- It accepts all other input, as long as the gifts, the benefits and the lines of past claims each
-  total at most nine trillion.
+A rule that's proved holds for every input, and one that's tested holds for the inputs that were
+tried. The proofs start from the values that the library is given. They can't tell whether the
+records are true, or whether the latest claim is missing from the claims file.
 
-**Proved,** for every review that it returns:
-- A gift is claimed only if a signed, uncanceled declaration covers its date, its benefits are
-  within its band and the donor's yearly limit, and its deadline hasn't passed. Gifts use up the
-  yearly limit in order of date and then of id. A gift with no donor is never claimed.
-- Two names that aren't blank are the same donor just when they have the same words in the same
-  order, once invisible characters are taken out, accents are put in Unicode's decomposed form and
-  capitals are made small. An invisible character never changes whose name it is, or whether it's
-  blank. That holds for declarations, cancellations, the yearly limit and the gifts at risk. What
-  Unicode's tables say of each character is only tested: see below.
-- Each gift has the verdict that the records imply, including the reason why it doesn't qualify.
-- A gift's top-up is at the rate in force when it was given, on the part that wasn't refunded,
-  rounded down to the penny.
-- What's *held* for a gift is what past claims added for it, less what they repaid. Rejected lines
-  and withdrawn claims are *dropped*, and don't count. So nothing is repaid for a gift whose
-  additions were all dropped.
-- For each gift, the claim repays exactly what's held beyond what it earns, and adds exactly what's
-  missing unless it's too old. So it never repays more than is held.
-- No line that counts, in a past claim or the new one, is dated before its gift.
-- A repayment's note ends with `; too old to claim again` just when its gift's deadline has passed.
-- Once a claim is among the past claims, with no line dropped, the next one has nothing for a gift
-  whose verdict, amounts and deadline haven't changed.
-- A disallowed gift is never claimed, uses none of the yearly limit and is in neither warning. All
-  that's held for it is repaid, whatever its age.
-- The claim has the next number, its totals are the sums of its lines, and it counts as empty just
-  when it adds nothing and repays nothing.
-- A gift is listed as about to become too old just when its deadline is within the warning period,
-  and either it qualifies and less than its top-up is held, or it would earn a top-up and lacks only
-  a valid declaration.
-- The gifts at risk are just those that would earn less if the listed donors declared all their
-  gifts in those tax years, and nothing else changed. Each is there once, in order of date and then
-  of id, with all that it earns now. No warning changes what's added or repaid for any gift.
+### Proved
 
-**Proved,** for every call of `history`, `withdraw` and `reject`:
-- It never panics or runs forever.
-- It returns every claim with its number, date, lines and earlier rejections. The only difference is
-  the withdrawal or the rejections that were asked for, with the date that was given.
-- Each claim's totals are the sums of its lines, its net leaves out just the dropped ones, and the
-  total held is the sum of the nets.
-- It refuses a change to a claim that's missing or withdrawn.
-- It refuses input that would have one of the faults at the end of NOTES.md once the change is made,
-  except that a past claim may be dated after the day given. It accepts all else, within the same
-  nine trillion.
+**The right gifts are claimed.** A gift is claimed only if it has a donor, a signed and uncanceled
+declaration covers its date, its benefits are within both limits, it isn't disallowed, and its
+deadline hasn't passed. Each gift is given the verdict that the records imply, and gifts use up the
+yearly limit oldest first. The deadline is applied to the new claim only, so a past claim that was
+made too late isn't repaid.
 
-**Proved** of the command: it changes no file without `--record`, and a new claim uses the date and
-the warning period from its options.
+**The amounts are right.** A top-up is at the rate of its gift's date, on the part that wasn't
+refunded, rounded down. For each gift, the claim repays exactly what you hold beyond what it earns,
+and adds exactly what's missing unless it's too old. Dropped lines count for nothing. So once a
+claim is added to the past claims, and no more lines are dropped, the next one has nothing for a
+gift whose verdict, amounts and deadline haven't changed.
 
-The library's proofs start from the values that it's given and end at what it returns. They can't
-tell whether the records are true, or whether the latest claim is missing from the past claims. The
-deadline is applied to the new claim only, so a past claim that was made too late isn't repaid.
+**The claim is in good order.** It has the next number, its totals are the sums of its lines, and no
+line is older than its gift. It counts as empty just when it adds and repays nothing. A repayment
+says that it's too old to claim again just when its gift's deadline has passed.
 
-**Only tested:**
-- Which fault a refusal names, the reasons in the notes on a claim's lines, the order of the lines
-  and of the gifts about to become too old, and that a gift is at most once in each of those lists.
-- Which names are blank, which characters are white space or invisible, which are capitals of which,
-  and that each way of typing an accent gives the same donor. These rest on Unicode's tables, and a
-  test tries every character. A gift whose name doesn't match, such as `STRAUSS` for `Strauß`, goes
-  unclaimed, or is repaid, until it's retyped.
-- Reading the options and the files, including the refusal of a misspelled or missing field.
-- That the command hands the library all of the records and past claims, and withdraws or rejects
-  just what its options name.
-- The printed report, history and JSON, including that each Amount is the gift less its refunds and
-  what each warning asks for, and the exit codes.
-- That `--record` saves the printed claim or change, and keeps all that was there, whole or not at
-  all, through crashes and simultaneous runs.
+**The warnings are complete.** A gift is listed as about to become too old just when its deadline is
+within the warning period, and it has a top-up to claim, or would have with a declaration. The gifts
+at risk are just those that would earn less if the listed donors declared all their gifts in those
+tax years. A disallowed gift is in neither list, and no warning changes an amount in the claim.
 
-Generated histories are compared with a separate model. They vary the scheme, the warning period and
-how each name is written. They include reused ids, and claims that were made by hand, never sent,
-withdrawn or partly rejected. Each review is also compared with the one that it would be had the
-dropped lines never been made. On drawn gifts, a test adds the declarations that the report asks
-for, and compares what's lost with what it showed at risk. test/large.py makes and changes claims on
-200,000 gifts, and test/caller.sh uses the library from another project.
+**Names are matched by their words.** Two names that aren't blank are one donor just when they have
+the same words in the same order, once Unicode's tables have taken out invisible characters, split
+off accents and made capitals small. What those tables say is only tested.
 
-**Checked as it runs:** each value's own limits, such as that an amount isn't negative, that
-periods are in order, and that a declaration or a cancellation has a name. Beyond nine trillion, an
-amount too large to work with is refused, and never wraps.
+**The history adds up, and nothing is erased.** Its totals are the sums of the claims' lines. A
+withdrawal or a rejection changes only what was asked for, and is refused for a claim that's missing
+or withdrawn.
+
+**Just the faulty input is refused.** The library refuses all that has one of the [faults listed
+above](#faults-in-the-records-and-past-claims). It accepts all else, as long as the gifts, the
+benefits and the lines of past claims each total at most nine trillion. It never panics or runs
+forever.
+
+**The command changes no file without `--record`,** and a new claim uses the date and the warning
+period from its options.
+
+### Only tested
+
+- Reading the options and the files is only tested, and so is handing the library all of the
+  records, the past claims and the change that was asked for. Each value's own limits are checked as
+  the program runs.
+- All that's printed is only tested. That covers the report, its Amounts, what each warning asks
+  for, the history, the JSON, the exit codes and which fault a refusal names.
+- The reasons in the lines' notes are only tested. So is the order of the lines and of the gifts
+  about to become too old, and that a gift is at most once in each of those lists.
+- Which characters are white space, invisible, capitals or other ways to type an accent is only
+  tested, and so is which names are blank. One test tries every character in Unicode.
+- Saving is only tested. The tests show that `--record` saves what was printed and keeps all that
+  was there, whole or not at all, through crashes and simultaneous runs.
+
+## Working on the code
+
+topup.stet has the library's entry points and the claims that prove the rules above. `prepare` tests
+the gifts (src/gifts.stet), checks the past claims (src/past_claims.stet), makes the next claim
+(src/corrections.stet), and finds the two warnings (src/deadlines.stet and src/risks.stet). The
+command is src/main.stet. NOTES.md has the rules that must always hold, and the finer ones.
+
+The command's tests are in src/main.tests and src/command/. src/model.tests compares generated
+histories with a separate, slow model. test/large.py makes and changes claims on 200,000 gifts, and
+test/caller.sh uses the library from another project. To check everything, run:
+
+    stet prove --thorough
+    stet test --thorough --scripts
