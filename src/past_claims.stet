@@ -50,6 +50,8 @@ pub fn check_past_claims(past: [Claim], findings: [Finding], today: Date) -> Lis
 
   sums = check_each_claim(past, ids_of(findings), today)
   balances = check_repayments(sums, findings)
+
+  // This needs each claim's rejections to be sound, and too much repaid is named ahead of it.
   check_gift_dates(past, findings)
   balances
 }
